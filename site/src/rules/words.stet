@@ -1,0 +1,22 @@
+// The built-in word list. Every word is in capitals.
+pub const shortest = 2
+pub const longest = 5
+
+const everyday_text: Str = embed "everyday_words.txt"
+const other_text: Str = embed "other_words.txt"
+
+// Routes are made of these, so that no level depends on a word that few people know.
+pub const everyday: List<Text> = split(everyday_text)
+
+const listed: Set<Text> = Set.of(everyday + split(other_text))
+
+fn split(text: Str) -> List<Text> { text.words().list().map(word => Text(word)) }
+
+pub fn is_listed(word: Str) -> Bool { listed.has(word) }
+
+// Whether the word uses each of the letters exactly once.
+pub fn is_rearrangement(word: [u8], letters: [u8]) -> Bool {
+  claim result == is_permutation(word, letters)
+
+  word.sorted() == letters.sorted()
+}
