@@ -1,0 +1,42 @@
+// Reads a forest floor from a drawing in text, in which spaces separate the squares.
+//
+//     A to Z  a letter     .  moss     @  the ant, on moss     *  a seed, on moss
+//     ^       the nest     ~  puddle   #  a spider             &  a toad             _  a hole
+import ./game { Game }
+import ./grid { Spot }
+import ./ground { Ground, Square }
+
+// Returns none unless the map is a rectangle of those symbols, with one ant.
+pub fn read_map(map: Str) -> Game? {
+  var rows = List<List<Square>>(), ants = List<Spot>(), seeds = List<Spot>()
+  for y, line in map.lines() {
+    var row = List<Square>()
+    for x, symbol in line.bytes.filter(byte => byte != ' ') {
+      row.push(try square_for(symbol))
+      if symbol == '@' { ants.push(Spot { x, y }) }
+      if symbol == '*' { seeds.push(Spot { x, y }) }
+    }
+
+    rows.push(row)
+  }
+
+  [ant] = ants else return none
+  if rows.any(row => row.size != rows[0].size) { return none }
+  Game.start(Ground { rows }, ant, seeds)
+}
+
+fn square_for(symbol: u8) -> Square? {
+  match symbol {
+    'A'..='Z' => :letter(symbol)
+    '.' | '@' | '*' => :moss
+    '^' => :nest
+    '~' => :puddle
+    '#' => :spider
+    '&' => :toad
+    '_' => :hole
+    else => none
+  }
+}
+
+expect read_map("A @\n* ^")?.seeds == [Spot { x: 0, y: 1 }]
+expect read_map(each("", "A B", "@ @", "@ A\nB", "@ ?")) is none
