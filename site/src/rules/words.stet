@@ -9,10 +9,24 @@ const other_text: Str = embed "other_words.txt"
 pub const everyday: List<Text> = split(everyday_text)
 
 const listed: Set<Text> = Set.of(everyday + split(other_text))
+const everyday_set: Set<Text> = Set.of(everyday)
+
+// One word for each sorted run of letters. Everyday words are listed first, so they're preferred.
+const by_letters: Map<List<u8>, Text> = index_by_letters()
+
+fn index_by_letters() -> Map<List<u8>, Text> {
+  var index = Map<List<u8>, Text>()
+  for word in listed { _ = index.get_or_insert(word.bytes.sorted(), word) }
+  index
+}
 
 fn split(text: Str) -> List<Text> { text.words().list().map(word => Text(word)) }
 
 pub fn is_listed(word: Str) -> Bool { listed.has(word) }
+pub fn is_everyday(word: Str) -> Bool { everyday_set.has(word) }
+
+// A listed word that uses just these letters, if there is one.
+pub fn unscramble(letters: [u8]) -> Text? { by_letters.get(letters.sorted()) }
 
 // Whether the word uses each of the letters exactly once.
 pub fn is_rearrangement(word: [u8], letters: [u8]) -> Bool {

@@ -11,3 +11,9 @@ test "every word is two to five capitals, and is listed once" {
 
   expect listed.size == everyday.size + split(other_text).size
 }
+
+test "unscrambling prefers an everyday word" {
+  expect unscramble("FAEL") == "FLEA" and unscramble("NRFE") == "FERN"
+  expect unscramble("OPST") == "POST" and is_listed("OPTS")
+  expect unscramble("XQZ") is none
+}

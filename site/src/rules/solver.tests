@@ -1,0 +1,31 @@
+import ./maps { read_map }
+
+fn game_on(map: Str) -> Game { read_map(map) else panic("the map can't be read") }
+
+fn route_on(map: Str, vocabulary: Vocabulary) -> Text? {
+  route = try shortest_route(game_on(map), vocabulary)
+  route.map(bite => bite.word).join(" ")
+}
+
+test "each length that spells a word and lands safely is a bite" {
+  bites = safe_bites(game_on("S E B T A @ . . ~ . ."), :whole_list)
+  expect bites.map(bite => bite.word) == ["AT", "BEAT", "BEAST"]
+}
+
+test "the search takes one long bite in place of two short ones" {
+  expect route_on("C O T A @ N O . ^", :everyday) == "COAT"
+}
+
+test "a route can bite letters that it has flown over" {
+  expect route_on("T A C @ O N * . ^", :everyday) == "ACT NO"
+}
+
+test "there's no route if a seed can't be reached" {
+  expect route_on("T A C @ O N . * ^", :whole_list) is none
+  expect suggest(game_on("T A C @ O N . * ^")) is none
+}
+
+test "a rare word is suggested where no other will do" {
+  expect route_on("K U A @ . . ^", :everyday) is none
+  expect suggest(game_on("K U A @ . . ^")) == Bite { facing: :west, word: "AUK" }
+}
