@@ -1,0 +1,22 @@
+import ../rules/solver
+import ../rules/words
+
+// Stars are saved under a level's name.
+expect Set.of(levels.map(each_level => each_level.name)).size == 20
+
+test "each route is in everyday words, and no route is shorter" {
+  puzzle = levels[each(0..20)]
+  expect puzzle.route.all(bite => words.is_everyday(bite.word))
+  expect solver.shortest_route(puzzle.start, :whole_list)?.size == puzzle.par()
+}
+
+test "following the hints gets home in par, in everyday words" {
+  puzzle = levels[each(0..20)]
+  var game = copy puzzle.start
+  while solver.suggest(game) is some(bite) {
+    expect words.is_everyday(bite.word)
+    game.bite(bite)
+  }
+
+  expect game.is_won() and game.bites.size == puzzle.par()
+}
