@@ -1,0 +1,62 @@
+// Puts a frame together, from the ground up.
+import browser
+import ../rules/game { Game }
+import ./camera { Camera, center_of }
+import ./creatures { Pose }
+import ./shapes { Pen, at, begin_picture, glow, slab, turned }
+import ./terrain
+
+pub fn draw(pen: Pen, game: Game, seconds: F64) {
+  (width, height) = begin_picture(pen)
+  camera = Camera(game.ground, width, height)
+  pen.translate(camera.left, camera.top)
+  pen.scale(camera.scale, camera.scale)
+
+  terrain.draw_ground(pen, game.ground, seconds)
+  draw_danger(pen, game)
+  draw_residents(pen, game, seconds)
+  at(pen, center_of(game.ant), () => creatures.draw_ant(pen, Pose {}, seconds))
+}
+
+// Tints the squares where a predator would catch the next landing.
+fn draw_danger(pen: Pen, game: Game) {
+  for spot in game.ground.spots() {
+    color = match game.hazard_at(spot) {
+      some(:spider) => "rgb(120 70 200 / 0.3)"
+      some(:toad) => "rgb(240 50 70 / 0.36)"
+      none if game.ground.is_in_tongue_reach(spot) => "rgb(170 210 255 / 0.16)"
+      else => continue
+    }
+
+    center = center_of(spot)
+    slab(pen, color, center.x, center.y, 96.0, 96.0)
+  }
+}
+
+fn draw_residents(pen: Pen, game: Game, seconds: F64) {
+  for spot in game.ground.spots() {
+    center = center_of(spot)
+    toward_ant = F64(game.ant.y - spot.y).atan2(F64(game.ant.x - spot.x))
+    match game.ground.at(spot) {
+      some(:nest) => at(pen, center, () => terrain.draw_nest(pen, game.seeds.is_empty(), seconds))
+      some(:spider) => {
+        at(pen, center, () => creatures.draw_web(pen))
+        turned(pen, center, toward_ant, () => creatures.draw_spider(pen, seconds))
+      }
+      some(:toad) => {
+        turned(
+          pen,
+          center,
+          toward_ant,
+          () => creatures.draw_toad(pen, game.are_toads_awake(), seconds),
+        )
+        if not game.are_toads_awake() { at(pen, center, () => creatures.draw_snores(pen, seconds)) }
+      }
+      else => {}
+    }
+  }
+
+  for seed in game.seeds {
+    at(pen, center_of(seed), () => terrain.draw_seed(pen, seconds))
+  }
+}
