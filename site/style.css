@@ -1,6 +1,181 @@
 @import "stet/look";
 
-@palette { color: #f0b040; gray: warm }
+@palette { color: #ffc94d; gray: warm }
 
-body { background: #131a10; }
-#board { display: block; width: 100%; height: 100dvh; }
+:root {
+  --font-heading: Rockwell, Charter, Cambria, "DejaVu Serif", serif;
+  --radius: 0.7rem;
+  --cream: #f1dfb8;
+  --faded: #bdb294;
+  --amber: #ffc94d;
+  --leaf: #b9f27c;
+  --ink: #2a1a0c;
+  --shade: #171a10;
+  --rim: #3f4029;
+}
+
+/* The frame */
+
+.game {
+  display: grid;
+  grid-template: "header header" auto "stage panel" minmax(0, 1fr) / minmax(0, 1fr) 22rem;
+  gap: 0 1rem;
+  max-width: 96rem;
+  height: 100dvh;
+  margin: 0 auto;
+  padding: 0.75rem 1.5rem 1rem;
+  color: var(--cream);
+}
+
+.game > header {
+  grid-area: header;
+  display: flex;
+  align-items: center;
+  gap: 0.4rem;
+  padding-bottom: 0.5rem;
+}
+
+h1 {
+  margin: 0 auto 0 0;
+  font-size: 1.7rem;
+  font-weight: 700;
+  white-space: nowrap;
+  text-shadow: 0 2px 8px #000;
+}
+
+.backward { display: inline-block; scale: -1 1; color: var(--amber); }
+button, canvas { touch-action: manipulation; }
+
+.stage { grid-area: stage; position: relative; }
+#board { position: absolute; width: 100%; height: 100%; outline: none; }
+#board.pressable { cursor: pointer; }
+
+.panel {
+  grid-area: panel;
+  align-self: center;
+  display: grid;
+  gap: 1rem;
+  max-height: 100%;
+  padding: 1.25rem;
+  overflow-y: auto;
+  border: 1px solid var(--rim);
+  border-radius: 1.4rem;
+  background: var(--shade);
+  box-shadow: 0 10px 40px #0009;
+}
+
+.eyebrow {
+  color: var(--faded);
+  font-size: 0.75rem;
+  letter-spacing: 0.1em;
+  text-transform: uppercase;
+}
+
+/* The level's heading */
+
+.heading { display: grid; gap: 0.4rem; }
+h2 { margin: 0; font: 700 1.5rem var(--font-heading); }
+.tip { margin: 0; color: var(--faded); font-size: 0.95rem; }
+.tally { display: flex; gap: 1.25rem; margin: 0; padding: 0; list-style: none; }
+.tally li { margin: 0; }
+.tally b { color: var(--amber); font: 700 1.1rem var(--font-heading); }
+
+/* Spelling a bite */
+
+.jaws { display: grid; gap: 0.75rem; padding-top: 1rem; border-top: 1px solid var(--rim); }
+.jaws [role="status"] { min-height: 3em; line-height: 1.5; text-align: center; }
+.jaws .ready { color: var(--leaf); }
+.jaws .stuck { color: #ff9a90; }
+
+.compass { display: flex; align-items: center; gap: 0.4rem; }
+.compass .eyebrow { margin-right: 0.5rem; }
+.compass button { flex: 1; height: 2.5rem; }
+.compass [aria-pressed="true"] { background: var(--cream); color: var(--ink); }
+.face-east svg { rotate: 90deg; }
+.face-south svg { rotate: 180deg; }
+.face-west svg { rotate: 270deg; }
+
+.spelling {
+  display: flex;
+  align-items: center;
+  height: 3.25rem;
+  padding: 0 0.4rem 0 2.6rem;
+  border: 2px solid var(--rim);
+  border-radius: 0.9rem;
+  background: #0c0e08;
+}
+
+.spelling.ready { border-color: var(--leaf); }
+.word { flex: 1; font: 700 1.7rem var(--font-heading); letter-spacing: 0.2em; text-align: center; }
+
+.rack { display: flex; justify-content: center; gap: 0.4rem; height: 3.7rem; }
+
+.tile {
+  width: 3.4rem;
+  height: 3.4rem;
+  border-radius: 0.8rem;
+  background: var(--cream);
+  box-shadow: 0 4px #a08455;
+  color: var(--ink);
+  font: 700 1.8rem var(--font-heading);
+  text-align: center;
+  transition: translate 80ms, box-shadow 80ms;
+}
+
+.tile[aria-pressed="true"] { translate: 0 3px; background: var(--amber); box-shadow: 0 1px #a4600f; }
+
+button.big { height: 3rem; font: 700 1.2rem var(--font-heading); }
+button.big:enabled { background: var(--amber); color: var(--ink); }
+
+.tools { display: flex; }
+.tools button { flex: 1; }
+
+.bitten {
+  display: flex;
+  flex-wrap: wrap;
+  justify-content: center;
+  gap: 0.3rem;
+  min-height: 1.5rem;
+  margin: 0;
+  padding: 0;
+  list-style: none;
+}
+
+.bitten li {
+  margin: 0;
+  padding: 0 0.55rem;
+  border-radius: 1rem;
+  background: #33301d;
+  font: 700 0.8rem / 1.5rem var(--font-heading);
+}
+
+/* On a phone, the panel's parts go above and below the board. */
+
+@media (max-width: 52rem) and (orientation: portrait), (max-width: 36rem) {
+  .game {
+    display: flex;
+    flex-direction: column;
+    gap: 0.25rem;
+    height: auto;
+    min-height: 100dvh;
+    padding: 0.5rem 0.6rem;
+  }
+
+  .game > header { order: -2; gap: 0.2rem; padding: 0; }
+  h1 { font-size: 1.1rem; }
+  .panel { display: contents; }
+  .heading { order: -1; gap: 0; }
+  .heading h2 { font-size: 1.15rem; }
+  .tip { font-size: 0.85rem; line-height: 1.3; }
+  .stage { flex: 1 0 84vw; margin: 0 -0.6rem; }
+
+  .jaws { grid-template-columns: 1fr 1fr 5rem; gap: 0.4rem; padding: 0; border: 0; }
+  .jaws [role="status"] { grid-area: 3 / 1 / 4 / 4; min-height: 2.6em; line-height: 1.3; }
+  .compass { gap: 0.2rem; }
+  .compass .eyebrow { display: none; }
+  .compass button { min-width: 2.4rem; height: 2.75rem; }
+  .spelling { grid-column: span 2; height: 2.75rem; padding: 0 0 0 0.4rem; }
+  .word { font-size: 1.15rem; letter-spacing: 0.1em; }
+  .rack { grid-column: span 2; gap: 0.3rem; height: 3.2rem; }
+  .tile { width: min(3rem, 12.5vw); height: 2.8rem; font-size: 1.5rem; }
+}

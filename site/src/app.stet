@@ -1,22 +1,20 @@
-import browser
-import ./levels/campaign
-import ./paint/scene
-
-fn animate(canvas: HTMLCanvasElement) {
-  pen = canvas.get_context("2d") else return
-  loop {
-    now = await Window.next_frame()
-    scene.draw(pen, campaign.levels[19].start, now / 1000.0)
-  }
-}
+// The Backward Bite, a word puzzle in which a trap-jaw ant gets home by recoil alone.
+import ./commands
+import ./views/board { Board }
+import ./views/jaws { Jaws }
+import ./views/panel { Heading, Tools, WordsBitten }
 
 view Page() {
-  <main class="game dark">
-    <canvas
-      id="board"
-      role="img"
-      aria-label="The forest floor"
-      on.mount={await animate(element)}
-    ></canvas>
+  <main class="game dark" on.keydown={commands.press(event)}>
+    <header>
+      <h1>"The " <span class="backward">"B"</span> "ackward Bite"</h1>
+    </header>
+    <Board/>
+    <div class="panel">
+      <Heading/>
+      <Jaws/>
+      <Tools/>
+      <WordsBitten/>
+    </div>
   </main>
 }

@@ -1,8 +1,54 @@
-import test_tabs { css, open_tab, wait }
+import test_tabs { css }
+import ./helpers { ant, bite, open_game, spell, spelled, status, tally }
 
-test "the clearing is drawn in the middle of the canvas" with test_tabs {
-  tab = open_tab("/")
-  wait(100ms)
-  expect tab.color_at(css("#board"), 640.0, 400.0).a == 255
-  expect tab.color_at(css("#board"), 5.0, 400.0).a == 0
+with test_tabs
+
+test "a word is previewed, and only counts once it's bitten" {
+  tab = open_game()
+  expect tab.texts(css(".tile")) == ["T", "A", "N"] and tab.is_disabled("Bite!")
+  for letter in ["A", "N", "T"] { tab.click(css(".tile", text: letter)) }
+  expect status(tab) == "ANT will throw you 3 squares east."
+  expect ant(tab) == "The ant is in column 4, row 3, facing west."
+  expect tally(tab) == "Bites 0, Par 1"
+  tab.click("Bite!")
+  expect ant(tab) == "The ant is in column 7, row 3, facing west."
+  expect tally(tab) == "Bites 1, Par 1" and tab.texts(css(".bitten li")) == ["ANT"]
+}
+
+test "each mistake is explained, and Enter doesn't bite" {
+  tab = open_game()
+  for (typed, shown, reason) in [
+    ("N", "N", "A word needs at least two letters."),
+    ("AN", "AN", "A bite of 2 would land you in a puddle."),
+    ("AT", "AT_", "Keep going. This bite has to use all of the nearest 3 letters."),
+    ("NTA", "NTA", "NTA isn't in the word list."),
+    ("NN", "N", "There's no N left in the letters ahead."),
+  ] {
+    bite(tab, "left", typed)
+    expect spelled(tab) == shown and status(tab) == reason and tally(tab) == "Bites 0, Par 1"
+    tab.press("escape")
+  }
+}
+
+test "letters can be put back, and turning drops a half-spelled word" {
+  tab = open_game()
+  spell(tab, "TAN")
+  tab.press("backspace")
+  expect spelled(tab) == "TA_"
+  tab.click(css(".tile", text: "T"))
+  expect spelled(tab) == "A_"
+  tab.click("Face north")
+  expect spelled(tab) == "" and tab.count(css(".tile")) == 0
+  expect status(tab) == "There's too little to bite to the north. Turn another way."
+}
+
+test "Undo and Restart put the ant and the letters back" {
+  tab = open_game()
+  for tool in ["Undo", "Restart"] {
+    expect tab.is_disabled(tool)
+    bite(tab, "left", "TAN")
+    tab.click(tool)
+    expect ant(tab) == "The ant is in column 4, row 3, facing west."
+    expect tab.texts(css(".tile")) == ["T", "A", "N"] and tally(tab) == "Bites 0, Par 1"
+  }
 }

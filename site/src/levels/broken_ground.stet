@@ -54,7 +54,7 @@ pub const levels: List<Level> = [
   ),
   written_level(
     "The Long Way Round",
-    "Once you land on an edge, there's nothing behind it to push off from.",
+    "An ant on the edge stays on the edge, since there's nothing beyond it to bite.",
     """
       F A C B A ~ T R A M K P
       Y R S M L ~ P A G N I D

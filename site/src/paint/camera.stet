@@ -1,5 +1,5 @@
 // Fits the clearing into the canvas. The drawing and the pointer both go by this, so they agree.
-import ../rules/grid { Spot }
+import ../rules/grid { Direction, Spot }
 import ../rules/ground { Ground }
 
 // Everything is drawn in units of a hundredth of a square.
@@ -13,6 +13,8 @@ pub data Point { x: F64, y: F64 }
 pub fn center_of(spot: Spot) -> Point {
   Point { x: (F64(spot.x) + 0.5) * square_size, y: (F64(spot.y) + 0.5) * square_size }
 }
+
+pub fn angle_of(direction: Direction) -> F64 { F64(direction.dy).atan2(F64(direction.dx)) }
 
 pub fn Point.toward(self, other: Point, share: F64) -> Point {
   Point { x: @x + (other.x - @x) * share, y: @y + (other.y - @y) * share }

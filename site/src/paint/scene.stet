@@ -1,12 +1,15 @@
 // Puts a frame together, from the ground up.
 import browser
+import ../rules/aim { Aim }
 import ../rules/game { Game }
-import ./camera { Camera, center_of }
+import ../rules/grid { Direction }
+import ./camera { Camera, angle_of, center_of }
 import ./creatures { Pose }
-import ./shapes { Pen, at, begin_picture, glow, slab, turned }
+import ./marks
+import ./shapes { Pen, at, begin_picture, disc, glow, label, slab, turned }
 import ./terrain
 
-pub fn draw(pen: Pen, game: Game, seconds: F64) {
+pub fn draw(pen: Pen, game: Game, aim: Aim, seconds: F64) {
   (width, height) = begin_picture(pen)
   camera = Camera(game.ground, width, height)
   pen.translate(camera.left, camera.top)
@@ -15,10 +18,27 @@ pub fn draw(pen: Pen, game: Game, seconds: F64) {
   terrain.draw_ground(pen, game.ground, seconds)
   draw_danger(pen, game)
   draw_residents(pen, game, seconds)
-  at(pen, center_of(game.ant), () => creatures.draw_ant(pen, Pose {}, seconds))
+  if not game.is_won() { marks.draw_aim(pen, game, aim, seconds) }
+  draw_standing_ant(pen, game, aim.facing, seconds)
 }
 
-// Tints the squares where a predator would catch the next landing.
+fn draw_standing_ant(pen: Pen, game: Game, facing: Direction, seconds: F64) {
+  center = center_of(game.ant)
+  underfoot = game.ground.letter_at(game.ant)
+  if underfoot is not none { slab(pen, "#3d2c1c", center.x, center.y, 93.0, 93.0) }
+  turned(pen, center, angle_of(facing), () => {
+    glow(pen, "255 236 170", 0.6, 85.0)
+    creatures.draw_ant(pen, Pose {}, seconds)
+  })
+
+  // The letter that the ant hides may be part of its next word but one, so it's shown in a corner.
+  if underfoot is some(letter) {
+    disc(pen, "#1c120a", center.x + 36.0, center.y + 36.0, 18.0)
+    label(pen, "#f1dfb8", "{Char(letter)}", center.x + 36.0, center.y + 36.0, 25.0)
+  }
+}
+
+// Tints the squares where a predator would catch the next landing, and keeps their letters bright.
 fn draw_danger(pen: Pen, game: Game) {
   for spot in game.ground.spots() {
     color = match game.hazard_at(spot) {
@@ -30,6 +50,9 @@ fn draw_danger(pen: Pen, game: Game) {
 
     center = center_of(spot)
     slab(pen, color, center.x, center.y, 96.0, 96.0)
+    if game.ground.letter_at(spot) is some(letter) {
+      label(pen, "#fbeedd", "{Char(letter)}", center.x, center.y - 3.0, 48.0)
+    }
   }
 }
 

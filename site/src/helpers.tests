@@ -1,0 +1,23 @@
+import test_tabs { BrowserTab, css, open_tab, role }
+
+// Few frames are drawn, since each takes a while in a browser with no GPU.
+pub fn open_game() -> BrowserTab {
+  tab = open_tab("/")
+  tab.set_frame_rate(10)
+  tab
+}
+
+pub fn spell(tab: BrowserTab, word: Str) {
+  for letter in word.lower_ascii().chars { tab.press("{letter}") }
+}
+
+pub fn bite(tab: BrowserTab, arrow: Str, word: Str) {
+  tab.press(arrow)
+  spell(tab, word)
+  tab.press("enter")
+}
+
+pub fn status(tab: BrowserTab) -> Text { tab.texts(css(".jaws [role=status]")).join("") }
+pub fn spelled(tab: BrowserTab) -> Text { tab.texts(css(".word")).join("") }
+pub fn tally(tab: BrowserTab) -> Text { tab.texts(css(".tally li")).join(", ") }
+pub fn ant(tab: BrowserTab) -> Text { tab.name_of(css("#board")) }

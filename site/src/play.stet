@@ -1,0 +1,81 @@
+// The level that's being played, and everything that the player can do in it.
+import extra/undo
+import ./levels/campaign
+import ./rules/aim { Aim }
+import ./rules/game { Game }
+import ./rules/grid { Direction, Spot }
+import ./rules/solver
+
+pub var level = campaign.levels[0]
+pub var game = @level.start
+pub var aim = Aim { facing: :west }
+
+// A letter that was just typed, but isn't among those ahead.
+pub var missed_letter: u8? = none
+
+var history = undo.History<Game>.new()
+
+pub live is_won = @game.is_won()
+pub live letters = @game.letters_ahead(@aim.facing)
+pub live word = @aim.word(@game)
+pub live preview = @aim.preview(@game)
+pub live is_ready = @preview?.verdict is some(:ready(_))
+pub live is_stuck = not @is_won and solver.safe_bites(@game, :whole_list).is_empty()
+
+// Every move ends here, which clears away whatever the last one left on the screen.
+fn set_aim(next: Aim) {
+  @aim = next
+  @missed_letter = none
+}
+
+pub fn face(facing: Direction) {
+  if not @is_won and facing != @aim.facing { set_aim(Aim { facing }) }
+}
+
+pub fn toggle_letter(distance: Int) {
+  if @is_won { return }
+  var next = copy @aim
+  next.toggle(@game, distance)
+  set_aim(next)
+}
+
+pub fn type_letter(letter: u8) {
+  if @is_won { return }
+  var next = copy @aim
+  if next.add_letter(@game, letter) { set_aim(next) } else { @missed_letter = letter }
+}
+
+pub fn erase_letter() {
+  if @aim.picks.last() is some(distance) { toggle_letter(distance) }
+}
+
+pub fn clear_word() { set_aim(Aim { facing: @aim.facing }) }
+
+// A press on the previewed landing bites. Any other in line turns the ant, and picks that letter.
+pub fn press_square(spot: Spot) {
+  if @is_ready and @preview?.landing == spot { return bite() }
+  (facing, distance) = @game.ant.bearing(spot) else return
+  face(facing)
+  toggle_letter(distance)
+}
+
+// Only the bite that's being previewed can be taken.
+pub fn bite() {
+  some(:ready(previewed)) = @preview?.verdict else return
+  after = @game.after([previewed]) else panic("a bite that was previewed as ready was refused")
+  set_aim(Aim { facing: previewed.facing })
+  @history.record(@game)
+  @game = after
+}
+
+pub fn undo_bite() {
+  facing = @game.bites.last()?.facing else return
+  set_aim(Aim { facing })
+  @history.undo(edit @game)
+}
+
+pub fn restart() {
+  set_aim(Aim { facing: :west })
+  @history.clear()
+  @game = @level.start
+}

@@ -1,0 +1,38 @@
+// The canvas that the game is played on.
+import browser
+import ../paint/camera { Camera }
+import ../paint/scene
+import ../play
+import ../rules/grid { Spot }
+import ../wording
+
+fn animate(canvas: HTMLCanvasElement) {
+  pen = canvas.get_context("2d") else return
+  loop {
+    now = await Window.next_frame()
+    scene.draw(pen, play.game, play.aim, now / 1000.0)
+  }
+}
+
+fn spot_under(event: PointerEvent) -> Spot? {
+  spot = try Camera(play.game.ground, event.width, event.height).spot_at(event.x, event.y)
+  if play.game.ground.at(spot) is none { none } else { spot }
+}
+
+pub view Board() {
+  var hovered: Spot? = none
+  live is_in_line = @hovered is some(spot) and play.game.ant.bearing(spot) is not none
+
+  <div class="stage">
+    <canvas
+      id="board"
+      role="img"
+      tabindex="-1"
+      aria-label={wording.describe_ant(play.aim, play.game)}
+      class.pressable={@is_in_line and not play.is_won}
+      on.mount={await animate(element)}
+      on.pointermove={@hovered = spot_under(event)}
+      on.click={if spot_under(event) is some(spot) { play.press_square(spot) }}
+    ></canvas>
+  </div>
+}

@@ -1,0 +1,74 @@
+// The controls for turning, spelling and biting.
+import icons { Icon }
+import ../play
+import ../rules/grid { Direction }
+import ../wording
+
+live status = if play.is_stuck {
+  "No word is safe to bite from here. Undo, and try another way."
+} else if play.missed_letter is some(letter) {
+  "There's no {Char(letter)} left in the letters ahead."
+} else {
+  wording.describe_aim(play.aim, play.game)
+}
+
+pub view Jaws() {
+  <section class="jaws" aria-label="Your bite">
+    <Compass/>
+    <Spelling/>
+    <Rack/>
+    <p role="status" class.ready={play.is_ready} class.stuck={play.is_stuck}>{@status}</p>
+    <button class="primary big" disabled={not play.is_ready} on.click={play.bite()}>"Bite!"</button>
+  </section>
+}
+
+view Compass() {
+  <div class="compass" role="group" aria-label="Facing">
+    <span class="eyebrow">"Face"</span>
+    for facing in [Direction.west, :north, :south, :east] key facing {
+      <button
+        class="icon face-{facing.name}"
+        aria-label="Face {facing.name}"
+        aria-pressed={play.aim.facing == facing}
+        on.click={play.face(facing)}
+      >
+        <Icon name={icons.arrow_up}/>
+      </button>
+    }
+  </div>
+}
+
+// The letters lie as they do on the ground, so the nearest is last when the ant faces west or
+// north.
+view Rack() {
+  live is_reversed = play.aim.facing is :west | :north
+
+  <div class="rack" role="group" aria-label="Letters ahead">
+    for place in 0..play.letters.size {
+      distance = if @is_reversed { play.letters.size - place } else { place + 1 }
+      letter = play.letters.get(distance - 1) else continue
+      <button
+        class="plain tile"
+        aria-pressed={play.aim.picks.has(distance)}
+        on.click={play.toggle_letter(distance)}
+      >
+        "{Char(letter)}"
+      </button>
+    }
+  </div>
+}
+
+// The word so far, and a blank for each nearer letter that it has yet to use.
+view Spelling() {
+  <div class="spelling" class.ready={play.is_ready}>
+    <span class="word">"{play.word.pad_end(play.aim.reach(), fill: '_')}"</span>
+    <button
+      class="ghost icon"
+      aria-label="Clear the word"
+      disabled={play.word.is_empty()}
+      on.click={play.clear_word()}
+    >
+      <Icon name={icons.x}/>
+    </button>
+  </div>
+}

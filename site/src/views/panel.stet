@@ -1,0 +1,36 @@
+// What stands beside the board: the level's heading, its tally and its tools.
+import icons { Icon }
+import ../play
+
+pub view Heading() {
+  live seed_count = play.level.start.seeds.size
+
+  <section class="heading">
+    <h2>{play.level.name}</h2>
+    <p class="tip">{play.level.tip}</p>
+    <ul class="tally">
+      <li>"Bites " <b>"{play.game.bites.size}"</b></li>
+      <li>"Par " <b>"{play.level.par()}"</b></li>
+      if @seed_count > 0 {
+        <li>"Seeds " <b>"{@seed_count - play.game.seeds.size} of {@seed_count}"</b></li>
+      }
+    </ul>
+  </section>
+}
+
+pub view Tools() {
+  <div class="tools">
+    <button class="ghost" disabled={play.game.bites.is_empty()} on.click={play.undo_bite()}>
+      <Icon name={icons.undo_2}/>"Undo"
+    </button>
+    <button class="ghost" disabled={play.game.bites.is_empty()} on.click={play.restart()}>
+      <Icon name={icons.rotate_ccw}/>"Restart"
+    </button>
+  </div>
+}
+
+pub view WordsBitten() {
+  <ol class="bitten" aria-label="Words bitten">
+    for i, bite in play.game.bites key i { <li>{bite.word}</li> }
+  </ol>
+}

@@ -1,0 +1,36 @@
+// What the page says about the bite that's being spelled.
+import ./rules/aim { Aim }
+import ./rules/game { Game, Hazard }
+
+table place_of(hazard: Hazard) -> Str {
+  :edge   => "outside the clearing"
+  :hole   => "in a hole"
+  :puddle => "in a puddle"
+  :spider => "in a spider's web"
+  :toad   => "within a toad's reach"
+}
+
+pub fn describe_aim(aim: Aim, game: Game) -> Text {
+  preview = aim.preview(game) else return invitation(aim, game)
+  (word, length) = (aim.word(game), preview.length)
+  match preview.verdict {
+    :too_short => "A word needs at least two letters."
+    :skips_letters => "Keep going. This bite has to use all of the nearest {length} letters."
+    :unlisted => "{word} isn't in the word list."
+    :unsafe_landing(hazard) => "A bite of {length} would land you {place_of(hazard)}."
+    :ready(_) => "{word} will throw you {length} squares {aim.facing.opposite().name}."
+  }
+}
+
+fn invitation(aim: Aim, game: Game) -> Text {
+  if game.letters_ahead(aim.facing).size < 2 {
+    return "There's too little to bite to the {aim.facing.name}. Turn another way."
+  }
+
+  "Type or tap the letters ahead to spell a word."
+}
+
+// For someone who can't see the canvas.
+pub fn describe_ant(aim: Aim, game: Game) -> Text {
+  "The ant is in column {game.ant.x + 1}, row {game.ant.y + 1}, facing {aim.facing.name}."
+}
