@@ -149,6 +149,67 @@ button.big:enabled { background: var(--amber); color: var(--ink); }
   font: 700 0.8rem / 1.5rem var(--font-heading);
 }
 
+/* Getting home */
+
+.home {
+  display: grid;
+  align-content: center;
+  gap: 0.9rem;
+  min-height: 19rem;
+  border-top: 1px solid var(--rim);
+  text-align: center;
+}
+
+.home h2 { color: var(--leaf); font-size: 2.4rem; }
+.stars { display: flex; justify-content: center; gap: 0.15em; color: #6b6a4c; }
+.stars svg { display: block; width: 1em; height: 1em; }
+.stars .earned svg { color: var(--amber); fill: currentColor; }
+.home .stars { font-size: 2.6rem; }
+
+@media (prefers-reduced-motion: no-preference) {
+  .home .earned { animation: pop 400ms backwards cubic-bezier(0.3, 1.8, 0.6, 1); }
+  .home .earned:nth-child(2) { animation-delay: 150ms; }
+  .home .earned:nth-child(3) { animation-delay: 300ms; }
+}
+
+@keyframes pop { from { scale: 0; } }
+
+/* Dialogs */
+
+dialog {
+  width: 48rem;
+  max-width: calc(100vw - 1.5rem);
+  border: 1px solid var(--rim);
+  background: var(--shade);
+  color: var(--cream);
+}
+
+dialog[open] { display: grid; gap: 0.6rem; }
+dialog > * { margin: 0; }
+dialog > header { display: flex; align-items: center; gap: 0.75rem; }
+dialog > header h2 { flex: 1; }
+dialog h3 { margin-top: 0.4rem; }
+.total { color: var(--amber); }
+
+.choices { display: grid; grid-template-columns: repeat(auto-fit, minmax(5.8rem, 1fr)); gap: 0.5rem; }
+
+.choice {
+  display: grid;
+  justify-content: center;
+  gap: 0.2rem;
+  padding: 0.55rem 0.25rem;
+  border: 2px solid transparent;
+  border-radius: 0.9rem;
+  background: #2b2918;
+  font-size: 0.8rem;
+  text-align: center;
+  white-space: normal;
+}
+
+.choice:hover { background: #3b3820; }
+.choice[aria-current="true"] { border-color: var(--amber); }
+.choice b { font: 700 1.25rem var(--font-heading); }
+
 /* On a phone, the panel's parts go above and below the board. */
 
 @media (max-width: 52rem) and (orientation: portrait), (max-width: 36rem) {
@@ -166,6 +227,8 @@ button.big:enabled { background: var(--amber); color: var(--ink); }
   .panel { display: contents; }
   .heading { order: -1; gap: 0; }
   .heading h2 { font-size: 1.15rem; }
+  .home { gap: 0.4rem; min-height: 9.2rem; border: 0; }
+  .home h2, .home .stars { font-size: 1.5rem; }
   .tip { font-size: 0.85rem; line-height: 1.3; }
   .stage { flex: 1 0 84vw; margin: 0 -0.6rem; }
 

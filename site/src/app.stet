@@ -1,20 +1,28 @@
 // The Backward Bite, a word puzzle in which a trap-jaw ant gets home by recoil alone.
+import icons { Icon }
 import ./commands
+import ./play
 import ./views/board { Board }
+import ./views/home { Home }
 import ./views/jaws { Jaws }
+import ./views/level_picker { LevelPicker }
 import ./views/panel { Heading, Tools, WordsBitten }
 
 view Page() {
+  var is_choosing = false
+
   <main class="game dark" on.keydown={commands.press(event)}>
     <header>
       <h1>"The " <span class="backward">"B"</span> "ackward Bite"</h1>
+      <button on.click={@is_choosing = true}><Icon name={icons.map}/>"Levels"</button>
     </header>
     <Board/>
     <div class="panel">
       <Heading/>
-      <Jaws/>
+      if play.is_won { <Home on.browse={@is_choosing = true}/> } else { <Jaws/> }
       <Tools/>
       <WordsBitten/>
     </div>
+    if @is_choosing { <LevelPicker on.close={@is_choosing = false}/> }
   </main>
 }

@@ -7,6 +7,17 @@ pub fn open_game() -> BrowserTab {
   tab
 }
 
+pub fn choose(tab: BrowserTab, name: Str) {
+  tab.click("Levels")
+  tab.click(css(".choice", showing: name))
+}
+
+pub fn open_level(name: Str) -> BrowserTab {
+  tab = open_game()
+  choose(tab, name)
+  tab
+}
+
 pub fn spell(tab: BrowserTab, word: Str) {
   for letter in word.lower_ascii().chars { tab.press("{letter}") }
 }

@@ -1,12 +1,15 @@
 // The level that's being played, and everything that the player can do in it.
 import extra/undo
 import ./levels/campaign
+import ./progress
 import ./rules/aim { Aim }
 import ./rules/game { Game }
 import ./rules/grid { Direction, Spot }
+import ./rules/level { Level }
+import ./rules/score
 import ./rules/solver
 
-pub var level = campaign.levels[0]
+pub var level = progress.first_unfinished() else campaign.levels[0]
 pub var game = @level.start
 pub var aim = Aim { facing: :west }
 
@@ -16,6 +19,7 @@ pub var missed_letter: u8? = none
 var history = undo.History<Game>.new()
 
 pub live is_won = @game.is_won()
+pub live stars = score.stars_for(0)
 pub live letters = @game.letters_ahead(@aim.facing)
 pub live word = @aim.word(@game)
 pub live preview = @aim.preview(@game)
@@ -66,12 +70,18 @@ pub fn bite() {
   set_aim(Aim { facing: previewed.facing })
   @history.record(@game)
   @game = after
+  if @is_won { progress.record(@level, @stars) }
 }
 
 pub fn undo_bite() {
   facing = @game.bites.last()?.facing else return
   set_aim(Aim { facing })
   @history.undo(edit @game)
+}
+
+pub fn open(puzzle: Level) {
+  @level = puzzle
+  restart()
 }
 
 pub fn restart() {

@@ -16,3 +16,14 @@ pub const chapters: List<Chapter> = [
 ]
 
 pub const levels: List<Level> = chapters.flat_map(chapter => chapter.levels)
+
+// Levels are numbered from 1. Returns none for a level that isn't in the campaign.
+pub fn number_of(puzzle: Level) -> Int? {
+  levels.find_where(other => other.name == puzzle.name).map(index => index + 1)
+}
+
+pub fn chapter_of(puzzle: Level) -> Chapter? {
+  chapters.first_where(chapter => chapter.levels.any(other => other.name == puzzle.name))
+}
+
+pub fn level_after(puzzle: Level) -> Level? { levels.get(try number_of(puzzle)) }

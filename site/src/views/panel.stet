@@ -1,11 +1,16 @@
 // What stands beside the board: the level's heading, its tally and its tools.
 import icons { Icon }
+import ../levels/campaign
 import ../play
 
 pub view Heading() {
   live seed_count = play.level.start.seeds.size
 
   <section class="heading">
+    if campaign.chapter_of(play.level) is some(chapter)
+        and campaign.number_of(play.level) is some(number) {
+      <p class="eyebrow">"Level {number} · {chapter.name}"</p>
+    }
     <h2>{play.level.name}</h2>
     <p class="tip">{play.level.tip}</p>
     <ul class="tally">

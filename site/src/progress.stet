@@ -1,0 +1,15 @@
+// The player's stars, which are kept in the browser.
+import storage
+import ./levels/campaign
+import ./rules/level { Level }
+import ./rules/score { Scores, Stars }
+
+live saved = storage.slot("stars", Scores {})
+
+pub live total_stars = campaign.levels.sum(puzzle => stars(puzzle))
+
+pub fn stars(puzzle: Level) -> Stars { @saved.value.stars(puzzle.name) }
+
+pub fn record(puzzle: Level, earned: Stars) { @saved.change(it => it.record(puzzle.name, earned)) }
+
+pub fn first_unfinished() -> Level? { campaign.levels.first_where(puzzle => stars(puzzle) == 0) }
