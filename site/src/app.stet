@@ -19,7 +19,11 @@ view Page() {
     <Board/>
     <div class="panel">
       <Heading/>
-      if play.is_won { <Home on.browse={@is_choosing = true}/> } else { <Jaws/> }
+      if play.is_won and play.flight is none {
+        <Home on.browse={@is_choosing = true}/>
+      } else {
+        <Jaws/>
+      }
       <Tools/>
       <WordsBitten/>
     </div>

@@ -1,5 +1,5 @@
-import test_tabs { css }
-import ./helpers { ant, bite, open_game, spell, spelled, status, tally }
+import test_tabs { css, wait }
+import ./helpers { ant, bite, open_game, open_level, spell, spelled, status, tally }
 
 with test_tabs
 
@@ -51,4 +51,30 @@ test "Undo and Restart put the ant and the letters back" {
     expect ant(tab) == "The ant is in column 4, row 3, facing west."
     expect tab.texts(css(".tile")) == ["T", "A", "N"] and tally(tab) == "Bites 0, Par 1"
   }
+}
+
+test "a second word can be typed while the ant is in the air, and Enter twice bites once" {
+  tab = open_level("Round the Bend")
+  for key in ["f", "e", "r", "n", "enter", "enter", "up", "o", "a", "k", "enter", "enter"] {
+    tab.press(key)
+  }
+
+  expect status(tab) == "Snap!" and not tab.is_visible("Home!")
+  wait(2s)
+  expect tab.is_visible("Home!") and tab.texts(css(".bitten li")) == ["FERN", "OAK"]
+}
+
+test "a bite can be undone in midair" {
+  tab = open_game()
+  for key in ["a", "n", "t", "enter", "ctrl+z"] { tab.press(key) }
+  wait(2s)
+  expect ant(tab) == "The ant is in column 4, row 3, facing west."
+  expect status(tab) == "Type or tap the letters ahead to spell a word."
+}
+
+test "with reduced motion, the ant lands at once" {
+  tab = open_game()
+  tab.set_reduced_motion(true)
+  for key in ["a", "n", "t", "enter"] { tab.press(key) }
+  expect tab.is_visible("Home!")
 }

@@ -1,9 +1,9 @@
-import test_tabs { BrowserTab, css, open_tab, role }
+import test_tabs { BrowserTab, css, open_tab, wait, role }
 
 // Few frames are drawn, since each takes a while in a browser with no GPU.
 pub fn open_game() -> BrowserTab {
   tab = open_tab("/")
-  tab.set_frame_rate(10)
+  tab.set_frame_rate(4)
   tab
 }
 
@@ -26,6 +26,7 @@ pub fn bite(tab: BrowserTab, arrow: Str, word: Str) {
   tab.press(arrow)
   spell(tab, word)
   tab.press("enter")
+  wait(1500ms)
 }
 
 pub fn status(tab: BrowserTab) -> Text { tab.texts(css(".jaws [role=status]")).join("") }

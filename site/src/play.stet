@@ -1,6 +1,7 @@
 // The level that's being played, and everything that the player can do in it.
 import extra/undo
 import ./levels/campaign
+import ./paint/flight { Flight }
 import ./progress
 import ./rules/aim { Aim }
 import ./rules/game { Game }
@@ -16,6 +17,9 @@ pub var aim = Aim { facing: :west }
 // A letter that was just typed, but isn't among those ahead.
 pub var missed_letter: u8? = none
 
+// The last bite, for as long as it's being shown.
+pub var flight: Flight? = none
+
 var history = undo.History<Game>.new()
 
 pub live is_won = @game.is_won()
@@ -30,6 +34,7 @@ pub live is_stuck = not @is_won and solver.safe_bites(@game, :whole_list).is_emp
 fn set_aim(next: Aim) {
   @aim = next
   @missed_letter = none
+  @flight = none
 }
 
 pub fn face(facing: Direction) {
@@ -67,10 +72,29 @@ pub fn press_square(spot: Spot) {
 pub fn bite() {
   some(:ready(previewed)) = @preview?.verdict else return
   after = @game.after([previewed]) else panic("a bite that was previewed as ready was refused")
+  jump = Flight { before: @game, aim: @aim, landing: after.ant }
   set_aim(Aim { facing: previewed.facing })
   @history.record(@game)
   @game = after
   if @is_won { progress.record(@level, @stars) }
+  if not prefers_stillness() { fly(jump) }
+}
+
+pub fn prefers_stillness() -> Bool { Window.matches_media("(prefers-reduced-motion: reduce)") }
+
+// Any other move cuts the flight short, so a quick typist never has to wait.
+action fly(jump: Flight) {
+  restart if running
+
+  @flight = jump
+  start = await Window.next_frame()
+  loop {
+    now = await Window.next_frame()
+    share = (now - start) / 1000.0 / jump.seconds()
+    if share < 1.0 and edit @flight is some(shown) { shown.progress = share } else { break }
+  }
+
+  @flight = none
 }
 
 pub fn undo_bite() {

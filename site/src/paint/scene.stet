@@ -1,34 +1,61 @@
 // Puts a frame together, from the ground up.
 import browser
+import math { tau }
 import ../rules/aim { Aim }
 import ../rules/game { Game }
 import ../rules/grid { Direction }
-import ./camera { Camera, angle_of, center_of }
+import ../rules/ground { Ground }
+import ./camera { Camera, Point, angle_of, center_of }
 import ./creatures { Pose }
+import ./flight { Flight }
 import ./marks
 import ./shapes { Pen, at, begin_picture, disc, glow, label, slab, turned }
 import ./terrain
 
-pub fn draw(pen: Pen, game: Game, aim: Aim, seconds: F64) {
+// `seed_count` is how many seeds the level began with.
+pub data Scene { game: Game, aim: Aim, flight: Flight?, seed_count: Int }
+
+pub fn Scene.draw(self, pen: Pen, seconds: F64) {
   (width, height) = begin_picture(pen)
-  camera = Camera(game.ground, width, height)
+  camera = Camera(@game.ground, width, height)
   pen.translate(camera.left, camera.top)
   pen.scale(camera.scale, camera.scale)
 
-  terrain.draw_ground(pen, game.ground, seconds)
-  draw_danger(pen, game)
-  draw_residents(pen, game, seconds)
-  if not game.is_won() { marks.draw_aim(pen, game, aim, seconds) }
-  draw_standing_ant(pen, game, aim.facing, seconds)
+  // The holes open at once, but the seeds and the toads stay as they were until the ant is down.
+  is_airborne = @flight?.is_airborne() else false
+  seen = if @flight is some(jump) and is_airborne { jump.before } else { @game }
+  carried = @seed_count - seen.seeds.size
+
+  terrain.draw_ground(pen, @game.ground, seconds)
+  draw_danger(pen, seen, @game.ground)
+  draw_residents(pen, seen, seconds)
+  if seen.is_won() {
+    at(pen, center_of(seen.ant), () => draw_welcome(pen, seconds))
+  }
+
+  if @flight is none and not seen.is_won() { marks.draw_aim(pen, seen, @aim, seconds) }
+  if not is_airborne { draw_standing_ant(pen, seen, @aim.facing, carried, seconds) }
+  if @flight is some(jump) { jump.draw(pen, carried, seconds) }
 }
 
-fn draw_standing_ant(pen: Pen, game: Game, facing: Direction, seconds: F64) {
+// The colony comes out, and marches backward around the nest.
+fn draw_welcome(pen: Pen, seconds: F64) {
+  for sister in 0..8 {
+    angle = tau * F64(sister) / 8.0 + seconds * 0.8
+    turned(pen, Point { x: 68.0 * angle.cos(), y: 68.0 * angle.sin() }, angle - tau / 4.0, () => {
+      pen.scale(0.4, 0.4)
+      creatures.draw_ant(pen, Pose { flail: 0.7 }, seconds * 0.5)
+    })
+  }
+}
+
+fn draw_standing_ant(pen: Pen, game: Game, facing: Direction, seeds: Int, seconds: F64) {
   center = center_of(game.ant)
   underfoot = game.ground.letter_at(game.ant)
   if underfoot is not none { slab(pen, "#3d2c1c", center.x, center.y, 93.0, 93.0) }
   turned(pen, center, angle_of(facing), () => {
     glow(pen, "255 236 170", 0.6, 85.0)
-    creatures.draw_ant(pen, Pose {}, seconds)
+    creatures.draw_ant(pen, Pose { seeds }, seconds)
   })
 
   // The letter that the ant hides may be part of its next word but one, so it's shown in a corner.
@@ -39,8 +66,9 @@ fn draw_standing_ant(pen: Pen, game: Game, facing: Direction, seconds: F64) {
 }
 
 // Tints the squares where a predator would catch the next landing, and keeps their letters bright.
-fn draw_danger(pen: Pen, game: Game) {
-  for spot in game.ground.spots() {
+fn draw_danger(pen: Pen, game: Game, floor: Ground) {
+  for spot in floor.spots() {
+    if floor.at(spot) is some(:hole | :puddle) { continue }
     color = match game.hazard_at(spot) {
       some(:spider) => "rgb(120 70 200 / 0.3)"
       some(:toad) => "rgb(240 50 70 / 0.36)"

@@ -1,7 +1,7 @@
 // The canvas that the game is played on.
 import browser
 import ../paint/camera { Camera }
-import ../paint/scene
+import ../paint/scene { Scene }
 import ../play
 import ../rules/grid { Spot }
 import ../wording
@@ -10,7 +10,9 @@ fn animate(canvas: HTMLCanvasElement) {
   pen = canvas.get_context("2d") else return
   loop {
     now = await Window.next_frame()
-    scene.draw(pen, play.game, play.aim, now / 1000.0)
+    seed_count = play.level.start.seeds.size
+    frame = Scene { game: play.game, aim: play.aim, flight: play.flight, seed_count }
+    frame.draw(pen, if play.prefers_stillness() { 0.0 } else { now / 1000.0 })
   }
 }
 

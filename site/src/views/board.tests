@@ -33,7 +33,7 @@ fn Clearing.click(self, column: F64, row: F64) {
 }
 
 fn Clearing.color(self, column: F64, row: F64) -> TestColor {
-  wait(120ms)
+  wait(260ms)
   (x, y) = @pixel(column, row)
   @tab.color_at(css("#board"), x, y)
 }

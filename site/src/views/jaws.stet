@@ -4,7 +4,9 @@ import ../play
 import ../rules/grid { Direction }
 import ../wording
 
-live status = if play.is_stuck {
+live status = if play.flight is not none {
+  "Snap!"
+} else if play.is_stuck {
   "No word is safe to bite from here. Undo, and try another way."
 } else if play.missed_letter is some(letter) {
   "There's no {Char(letter)} left in the letters ahead."
