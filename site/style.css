@@ -76,7 +76,7 @@ button, canvas { touch-action: manipulation; }
 .heading { display: grid; gap: 0.4rem; }
 h2 { margin: 0; font: 700 1.5rem var(--font-heading); }
 .tip { margin: 0; color: var(--faded); font-size: 0.95rem; }
-.tally { display: flex; gap: 1.25rem; margin: 0; padding: 0; list-style: none; }
+.tally { display: flex; flex-wrap: wrap; gap: 0 1rem; margin: 0; padding: 0; list-style: none; }
 .tally li { margin: 0; }
 .tally b { color: var(--amber); font: 700 1.1rem var(--font-heading); }
 

@@ -3,7 +3,7 @@ import widgets/shortcuts { Command }
 import ./play
 import ./rules/grid { Direction }
 
-pub type Action = face(Direction) | bite | erase | clear | undo
+pub type Action = face(Direction) | bite | erase | clear | undo | hint
 
 pub const all: List<Command<Action>> = [
   Command { id: Action.face(:north), label: "Face north", keys: "up" },
@@ -14,6 +14,7 @@ pub const all: List<Command<Action>> = [
   Command { id: Action.erase, label: "Put a letter back", keys: "backspace" },
   Command { id: Action.clear, label: "Clear the word", keys: "escape" },
   Command { id: Action.undo, label: "Undo a bite", keys: "mod+z" },
+  Command { id: Action.hint, label: "Take a hint", keys: "?" },
 ]
 
 // Until a bite is ready, Enter is left to whichever button has the focus.
@@ -43,9 +44,10 @@ fn letter_of(event: KeyEvent) -> u8? {
 fn run(chosen: Action) {
   match chosen {
     :face(facing) => play.face(facing)
-    :bite => play.bite()
+    :bite => play.take_bite()
     :erase => play.erase_letter()
     :clear => play.clear_word()
     :undo => play.undo_bite()
+    :hint => play.take_hint()
   }
 }

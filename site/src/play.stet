@@ -6,6 +6,7 @@ import ./progress
 import ./rules/aim { Aim }
 import ./rules/game { Game }
 import ./rules/grid { Direction, Spot }
+import ./rules/hints { Hint }
 import ./rules/level { Level }
 import ./rules/score
 import ./rules/solver
@@ -20,10 +21,14 @@ pub var missed_letter: u8? = none
 // The last bite, for as long as it's being shown.
 pub var flight: Flight? = none
 
+// What the player has been told about this position. Restarting doesn't take hints off the count.
+pub var hint: Hint? = none
+pub var hints_taken: Size = 0
+
 var history = undo.History<Game>.new()
 
 pub live is_won = @game.is_won()
-pub live stars = score.stars_for(0)
+pub live stars = score.stars_for(@hints_taken)
 pub live letters = @game.letters_ahead(@aim.facing)
 pub live word = @aim.word(@game)
 pub live preview = @aim.preview(@game)
@@ -62,20 +67,21 @@ pub fn clear_word() { set_aim(Aim { facing: @aim.facing }) }
 
 // A press on the previewed landing bites. Any other in line turns the ant, and picks that letter.
 pub fn press_square(spot: Spot) {
-  if @is_ready and @preview?.landing == spot { return bite() }
+  if @is_ready and @preview?.landing == spot { return take_bite() }
   (facing, distance) = @game.ant.bearing(spot) else return
   face(facing)
   toggle_letter(distance)
 }
 
 // Only the bite that's being previewed can be taken.
-pub fn bite() {
+pub fn take_bite() {
   some(:ready(previewed)) = @preview?.verdict else return
   after = @game.after([previewed]) else panic("a bite that was previewed as ready was refused")
   jump = Flight { before: @game, aim: @aim, landing: after.ant }
   set_aim(Aim { facing: previewed.facing })
   @history.record(@game)
   @game = after
+  @hint = none
   if @is_won { progress.record(@level, @stars) }
   if not prefers_stillness() { fly(jump) }
 }
@@ -101,10 +107,27 @@ pub fn undo_bite() {
   facing = @game.bites.last()?.facing else return
   set_aim(Aim { facing })
   @history.undo(edit @game)
+  @hint = none
+}
+
+pub fn take_hint() {
+  if @is_won { return }
+  next = hints.next_hint(@level.start, @game, @hint)
+  if @hint != next { @hints_taken += 1 }
+  @hint = next
+  match next {
+    :nudge(suggested) => set_aim(Aim { facing: suggested.facing })
+    :answer(suggested) => {
+      set_aim(Aim { facing: suggested.facing })
+      for letter in suggested.word.bytes { type_letter(letter) }
+    }
+    :go_back(_) => clear_word()
+  }
 }
 
 pub fn open(puzzle: Level) {
   @level = puzzle
+  @hints_taken = 0
   restart()
 }
 
@@ -112,4 +135,5 @@ pub fn restart() {
   set_aim(Aim { facing: :west })
   @history.clear()
   @game = @level.start
+  @hint = none
 }

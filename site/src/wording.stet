@@ -1,6 +1,7 @@
 // What the page says about the bite that's being spelled.
 import ./rules/aim { Aim }
 import ./rules/game { Game, Hazard }
+import ./rules/hints { Hint }
 
 table place_of(hazard: Hazard) -> Str {
   :edge   => "outside the clearing"
@@ -28,6 +29,14 @@ fn invitation(aim: Aim, game: Game) -> Text {
   }
 
   "Type or tap the letters ahead to spell a word."
+}
+
+pub fn describe_hint(hint: Hint) -> Text {
+  match hint {
+    :nudge(bite) => "Face {bite.facing.name}, and look for a word of {bite.word.size} letters."
+    :answer(bite) => "Face {bite.facing.name}, and bite {bite.word}."
+    :go_back(bites) => "There's no way home from here. Undo {bites.with_noun("bite", "bites")}."
+  }
 }
 
 // For someone who can't see the canvas.

@@ -25,7 +25,13 @@ pub view Board() {
   var hovered: Spot? = none
   live is_in_line = @hovered is some(spot) and play.game.ant.bearing(spot) is not none
 
-  <div class="stage">
+  // Whatever a press here does can also be done with the panel's buttons, or the keys.
+  <div
+    class="stage"
+    role="presentation"
+    on.pointermove={@hovered = spot_under(event)}
+    on.click={if spot_under(event) is some(spot) { play.press_square(spot) }}
+  >
     <canvas
       id="board"
       role="img"
@@ -33,8 +39,6 @@ pub view Board() {
       aria-label={wording.describe_ant(play.aim, play.game)}
       class.pressable={@is_in_line and not play.is_won}
       on.mount={await animate(element)}
-      on.pointermove={@hovered = spot_under(event)}
-      on.click={if spot_under(event) is some(spot) { play.press_square(spot) }}
     ></canvas>
   </div>
 }

@@ -6,6 +6,8 @@ import ../wording
 
 live status = if play.flight is not none {
   "Snap!"
+} else if play.hint is some(hint) and play.word.is_empty() and play.missed_letter is none {
+  wording.describe_hint(hint)
 } else if play.is_stuck {
   "No word is safe to bite from here. Undo, and try another way."
 } else if play.missed_letter is some(letter) {
@@ -20,7 +22,9 @@ pub view Jaws() {
     <Spelling/>
     <Rack/>
     <p role="status" class.ready={play.is_ready} class.stuck={play.is_stuck}>{@status}</p>
-    <button class="primary big" disabled={not play.is_ready} on.click={play.bite()}>"Bite!"</button>
+    <button class="primary big" disabled={not play.is_ready} on.click={play.take_bite()}>
+      "Bite!"
+    </button>
   </section>
 }
 

@@ -19,6 +19,7 @@ pub view Heading() {
       if @seed_count > 0 {
         <li>"Seeds " <b>"{@seed_count - play.game.seeds.size} of {@seed_count}"</b></li>
       }
+      if play.hints_taken > 0 { <li>"Hints " <b>"{play.hints_taken}"</b></li> }
     </ul>
   </section>
 }
@@ -30,6 +31,9 @@ pub view Tools() {
     </button>
     <button class="ghost" disabled={play.game.bites.is_empty()} on.click={play.restart()}>
       <Icon name={icons.rotate_ccw}/>"Restart"
+    </button>
+    <button class="ghost" disabled={play.is_won} on.click={play.take_hint()}>
+      <Icon name={icons.lightbulb}/>"Hint"
     </button>
   </div>
 }

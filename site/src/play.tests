@@ -1,0 +1,59 @@
+import test_tabs { css, wait }
+import ./helpers { bite, choose, open_game, open_level, spelled, status, tally }
+import ./levels/campaign
+
+with test_tabs
+
+test "a hint nudges, the next spells the word, and repeating it is free" {
+  tab = open_level("Pick Your Bite")
+  tab.click("Hint")
+  expect status(tab) == "Face east, and look for a word of 3 letters." and spelled(tab) == ""
+  tab.click("Hint")
+  tab.press("?")
+  expect spelled(tab) == "LAP" and tally(tab) == "Bites 0, Par 3, Hints 2"
+  tab.press("enter")
+  tab.click("Hint")
+  expect status(tab) == "Face south, and look for a word of 3 letters."
+  tab.click("Undo")
+  expect status(tab) == "Type or tap the letters ahead to spell a word."
+}
+
+test "a hint says how far to go back from a dead end" {
+  tab = open_level("Small Mouthfuls")
+  bite(tab, "left", "ICE")
+  tab.click("Hint")
+  expect status(tab) == "There's no way home from here. Undo 1 bite."
+}
+
+test "hints cost stars even after a restart, and the best result is kept" {
+  tab = open_game()
+  for (hint_count, earned, best) in [(1, 2, 2), (0, 3, 3), (2, 2, 3)] {
+    for _ in 0..hint_count { tab.click("Hint") }
+    tab.press("escape")
+    bite(tab, "left", "ANT")
+    tab.click("Restart")
+    bite(tab, "left", "ANT")
+    expect tab.count(css(".home .earned")) == earned
+    tab.click("Levels")
+    expect tab.is_visible("{best} of 60 stars")
+    tab.click(css(".choice", showing: "First Snap"))
+  }
+}
+
+test "every level's route can be played through on the page" {
+  set_time_limit(5m)
+  tab = open_game()
+  for puzzle in campaign.levels {
+    for step in puzzle.route {
+      tab.click("Face {step.facing.name}")
+      helpers.spell(tab, step.word)
+      tab.press("enter")
+    }
+
+    wait(2s)
+    expect tab.is_visible(puzzle.name) and tab.is_visible("Home!")
+    tab.press("enter")
+  }
+
+  expect tab.is_visible("60 of 60 stars")
+}
