@@ -25,6 +25,7 @@
   margin: 0 auto;
   padding: 0.75rem 1.5rem 1rem;
   color: var(--cream);
+  isolation: isolate;
 }
 
 .game > header {
@@ -46,6 +47,7 @@ h1 {
 .backward { display: inline-block; scale: -1 1; color: var(--amber); }
 button, canvas { touch-action: manipulation; }
 
+.backdrop { position: fixed; inset: 0; z-index: -1; width: 100%; height: 100%; }
 .stage { grid-area: stage; position: relative; }
 #board { position: absolute; width: 100%; height: 100%; outline: none; }
 #board.pressable { cursor: pointer; }
@@ -224,6 +226,7 @@ dialog h3 { margin-top: 0.4rem; }
 
   .game > header { order: -2; gap: 0.2rem; padding: 0; }
   h1 { font-size: 1.1rem; }
+  .backdrop { opacity: 0.4; }
   .panel { display: contents; }
   .heading { order: -1; gap: 0; }
   .heading h2 { font-size: 1.15rem; }

@@ -2,6 +2,7 @@
 import icons { Icon }
 import ./commands
 import ./play
+import ./views/backdrop { Backdrop }
 import ./views/board { Board }
 import ./views/home { Home }
 import ./views/jaws { Jaws }
@@ -12,6 +13,7 @@ view Page() {
   var is_choosing = false
 
   <main class="game dark" on.keydown={commands.press(event)}>
+    <Backdrop/>
     <header>
       <h1>"The " <span class="backward">"B"</span> "ackward Bite"</h1>
       <button on.click={@is_choosing = true}><Icon name={icons.map}/>"Levels"</button>
