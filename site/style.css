@@ -66,6 +66,8 @@ button, canvas { touch-action: manipulation; }
   box-shadow: 0 10px 40px #0009;
 }
 
+p { margin: 0; }
+
 .eyebrow {
   color: var(--faded);
   font-size: 0.75rem;
@@ -77,7 +79,7 @@ button, canvas { touch-action: manipulation; }
 
 .heading { display: grid; gap: 0.4rem; }
 h2 { margin: 0; font: 700 1.5rem var(--font-heading); }
-.tip { margin: 0; color: var(--faded); font-size: 0.95rem; }
+.tip { color: var(--faded); font-size: 0.95rem; }
 .tally { display: flex; flex-wrap: wrap; gap: 0 1rem; margin: 0; padding: 0; list-style: none; }
 .tally li { margin: 0; }
 .tally b { color: var(--amber); font: 700 1.1rem var(--font-heading); }
@@ -127,7 +129,8 @@ h2 { margin: 0; font: 700 1.5rem var(--font-heading); }
 .tile[aria-pressed="true"] { translate: 0 3px; background: var(--amber); box-shadow: 0 1px #a4600f; }
 
 button.big { height: 3rem; font: 700 1.2rem var(--font-heading); }
-button.big:enabled { background: var(--amber); color: var(--ink); }
+button.big:enabled { background: var(--leaf); color: var(--ink); }
+button.big:disabled { background: var(--rim); color: var(--cream); }
 
 .tools { display: flex; }
 .tools button { flex: 1; }

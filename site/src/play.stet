@@ -13,7 +13,7 @@ import ./rules/solver
 
 pub var level = progress.first_unfinished() else campaign.levels[0]
 pub var game = @level.start
-pub var aim = Aim { facing: :west }
+pub var aim = Aim.opening(@game)
 
 // A letter that was just typed, but isn't among those ahead.
 pub var missed_letter: u8? = none
@@ -132,7 +132,7 @@ pub fn open(puzzle: Level) {
 }
 
 pub fn restart() {
-  set_aim(Aim { facing: :west })
+  set_aim(Aim.opening(@level.start))
   @history.clear()
   @game = @level.start
   @hint = none

@@ -24,6 +24,10 @@ pub fn describe_aim(aim: Aim, game: Game) -> Text {
 }
 
 fn invitation(aim: Aim, game: Game) -> Text {
+  if game.ground.at(game.ant) == :nest and not game.seeds.is_empty() {
+    return "This is the nest, but you can't go in without every seed."
+  }
+
   if game.letters_ahead(aim.facing).size < 2 {
     return "There's too little to bite to the {aim.facing.name}. Turn another way."
   }

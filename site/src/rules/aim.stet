@@ -6,6 +6,11 @@ import ./words
 // Each pick is a letter's distance from the ant, so the nearest is 1. They're in spelling order.
 pub data Aim { facing: Direction, picks: List<Int> = [] }
 
+// A level opens with the ant facing the most letters, which says nothing about the way home.
+pub fn Aim.opening(game: Game) -> Aim {
+  Aim { facing: Direction.all.max_by(facing => game.letters_ahead(facing).size) else :west }
+}
+
 // The bite has to take every letter up to the farthest one that's picked.
 pub fn Aim.reach(self) -> Int { @picks.max() else 0 }
 
