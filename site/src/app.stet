@@ -1,9 +1,11 @@
 // The Backward Bite, a word puzzle in which a trap-jaw ant gets home by recoil alone.
 import icons { Icon }
+import widgets/tooltips
 import ./commands
 import ./play
 import ./views/backdrop { Backdrop }
 import ./views/board { Board }
+import ./views/help { Help }
 import ./views/home { Home }
 import ./views/jaws { Jaws }
 import ./views/level_picker { LevelPicker }
@@ -11,12 +13,21 @@ import ./views/panel { Heading, Tools, WordsBitten }
 
 view Page() {
   var is_choosing = false
+  var is_reading_help = false
 
   <main class="game dark" on.keydown={commands.press(event)}>
     <Backdrop/>
     <header>
       <h1>"The " <span class="backward">"B"</span> "ackward Bite"</h1>
       <button on.click={@is_choosing = true}><Icon name={icons.map}/>"Levels"</button>
+      <button
+        class="icon"
+        aria-label="Help"
+        data-tip="How to play"
+        on.click={@is_reading_help = true}
+      >
+        <Icon name={icons.book_open}/>
+      </button>
     </header>
     <Board/>
     <div class="panel">
@@ -30,5 +41,7 @@ view Page() {
       <WordsBitten/>
     </div>
     if @is_choosing { <LevelPicker on.close={@is_choosing = false}/> }
+    if @is_reading_help { <Help on.close={@is_reading_help = false}/> }
+    <tooltips.Tooltips/>
   </main>
 }

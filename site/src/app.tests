@@ -78,3 +78,23 @@ test "with reduced motion, the ant lands at once" {
   for key in ["a", "n", "t", "enter"] { tab.press(key) }
   expect tab.is_visible("Home!")
 }
+
+test "keys don't reach the game while the help is open" {
+  tab = open_game()
+  spell(tab, "NA")
+  tab.click("Help")
+  expect tab.is_visible("Put a letter back")
+  tab.press("t")
+  tab.press("escape")
+  expect not tab.is_visible("Put a letter back") and spelled(tab) == "NA"
+}
+
+test "the largest level fits a phone, and can be played by touch" {
+  tab = open_level("The Last Snap")
+  tab.resize(360, 740)
+  expect not tab.overflows_horizontally(css("html"))
+  tab.tap("Face east")
+  for letter in ["M", "O", "T", "H"] { tab.tap(css(".tile", text: letter)) }
+  tab.tap("Bite!")
+  expect ant(tab) == "The ant is in column 5, row 7, facing east."
+}

@@ -1,0 +1,40 @@
+import icons { Icon }
+import widgets/dialog
+import widgets/shortcuts
+import ../commands
+
+pub view Help(on.close) {
+  <dialog.Dialog aria-label="How to play" on.close={on.close()}>
+    <header>
+      <h2>"How to play"</h2>
+      <button class="ghost icon" aria-label="Close" on.click={on.close()}><Icon name={icons.x}/></button>
+    </header>
+    <p class="tip">
+      "A trap-jaw ant can launch itself by snapping its jaws against the ground. "
+      "This one has given up walking altogether."
+    </p>
+    <div class="columns">
+      <Steps/>
+      <shortcuts.Sheet commands={commands.all}/>
+    </div>
+    <p class="tip">
+      "Every level has a way home in everyday words, and par is the fewest bites that it takes. "
+      "You earn three stars with no hints, two with up to three, and one with more. Undo is free."
+    </p>
+  </dialog.Dialog>
+}
+
+view Steps() {
+  <ol class="wide">
+    <li><b>"Face"</b> " away from where you want to go."</li>
+    <li><b>"Spell"</b> " a word from the nearest two to five letters, in any order."</li>
+    <li><b>"Check"</b> " the ring behind you. You'll fly one square for each letter."</li>
+    <li>
+      <b>"Bite."</b>
+      " You can fly over anything, but you can't land in a puddle, a hole or a web, "
+      "or in reach of a toad that's awake."
+    </li>
+    <li><b>"Plan ahead."</b> " Bitten letters leave holes, and no bite can span one."</li>
+    <li><b>"Get home."</b> " Land on every seed, and then on the nest."</li>
+  </ol>
+}
