@@ -3,6 +3,7 @@ import icons { Icon }
 import widgets/tooltips
 import ./commands
 import ./play
+import ./sound
 import ./views/backdrop { Backdrop }
 import ./views/board { Board }
 import ./views/help { Help }
@@ -28,6 +29,7 @@ view Page() {
       >
         <Icon name={icons.book_open}/>
       </button>
+      <SoundSwitch/>
     </header>
     <Board/>
     <div class="panel">
@@ -44,4 +46,16 @@ view Page() {
     if @is_reading_help { <Help on.close={@is_reading_help = false}/> }
     <tooltips.Tooltips/>
   </main>
+}
+
+view SoundSwitch() {
+  <button
+    class="icon"
+    aria-label="Sound"
+    aria-pressed={sound.is_on}
+    data-tip="Sound"
+    on.click={sound.toggle()}
+  >
+    <Icon name={if sound.is_on { icons.volume_2 } else { icons.volume_x }}/>
+  </button>
 }

@@ -98,3 +98,11 @@ test "the largest level fits a phone, and can be played by touch" {
   tab.tap("Bite!")
   expect ant(tab) == "The ant is in column 5, row 7, facing east."
 }
+
+test "the sound stays off after a reload" {
+  tab = open_game()
+  expect tab.attribute("Sound", "aria-pressed") == "true"
+  tab.click("Sound")
+  tab.reload()
+  expect tab.attribute("Sound", "aria-pressed") == "false"
+}

@@ -10,6 +10,7 @@ import ./rules/hints { Hint }
 import ./rules/level { Level }
 import ./rules/score
 import ./rules/solver
+import ./sound
 
 pub var level = progress.first_unfinished() else campaign.levels[0]
 pub var game = @level.start
@@ -37,6 +38,7 @@ pub live is_stuck = not @is_won and solver.safe_bites(@game, :whole_list).is_emp
 
 // Every move ends here, which clears away whatever the last one left on the screen.
 fn set_aim(next: Aim) {
+  if next.picks.size > @aim.picks.size { sound.pick(next.picks.size) }
   @aim = next
   @missed_letter = none
   @flight = none
@@ -83,6 +85,7 @@ pub fn take_bite() {
   @game = after
   @hint = none
   if @is_won { progress.record(@level, @stars) }
+  sound.snap(@is_won)
   if not prefers_stillness() { fly(jump) }
 }
 
