@@ -6,10 +6,10 @@ import ./rules/score { Scores, Stars }
 
 live saved = storage.slot("stars", Scores {})
 
-pub live total_stars = campaign.levels.sum(puzzle => stars(puzzle))
+pub live total_stars = campaign.levels.sum(puzzle => stars(puzzle.name))
 
-pub fn stars(puzzle: Level) -> Stars { @saved.value.stars(puzzle.name) }
+pub fn stars(name: Str) -> Stars { @saved.value.stars(name) }
 
 pub fn record(puzzle: Level, earned: Stars) { @saved.change(it => it.record(puzzle.name, earned)) }
 
-pub fn first_unfinished() -> Level? { campaign.levels.first_where(puzzle => stars(puzzle) == 0) }
+pub fn first_unfinished() -> Level? { campaign.levels.first_where(puzzle => stars(puzzle.name) == 0) }

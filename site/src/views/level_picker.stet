@@ -1,13 +1,17 @@
 // The dialog in which any level can be chosen.
 import icons { Icon }
+import locale
 import widgets/dialog
 import ../levels/campaign
+import ../levels/daily
 import ../play
 import ../progress
 import ../rules/level { Level }
 import ./stars { StarRow }
 
 pub view LevelPicker(on.close) {
+  var today = locale.local_date(Clock.now())
+
   fn choose(puzzle: Level) {
     // Choosing the level that's under way goes back to it, so no bites are lost.
     if puzzle.name != play.level.name or play.is_won { play.open(puzzle) }
@@ -26,17 +30,21 @@ pub view LevelPicker(on.close) {
       <h3 class="eyebrow">{chapter.name}</h3>
       <div class="choices">
         for puzzle in chapter.levels key puzzle.name {
-          <Choice puzzle={puzzle} on.choose={choose(puzzle)}/>
+          <Choice name={puzzle.name} number={campaign.number_of(puzzle)} on.choose={choose(puzzle)}/>
         }
       </div>
+    }
+    if @today is some(day) {
+      <h3 class="eyebrow">"New every day"</h3>
+      <Choice name={daily.name_on(day)} number={none} on.choose={choose(daily.level_on(day))}/>
     }
   </dialog.Dialog>
 }
 
-view Choice(puzzle: Level, on.choose) {
-  <button class="plain choice" aria-current={puzzle.name == play.level.name} on.click={on.choose()}>
-    if campaign.number_of(puzzle) is some(number) { <b>"{number}"</b> }
-    <span class="name">{puzzle.name}</span>
-    <StarRow earned={progress.stars(puzzle)}/>
+view Choice(name: Str, number: Int?, on.choose) {
+  <button class="plain choice" aria-current={name == play.level.name} on.click={on.choose()}>
+    if number is some(shown) { <b>"{shown}"</b> }
+    <span class="name">{name}</span>
+    <StarRow earned={progress.stars(name)}/>
   </button>
 }
