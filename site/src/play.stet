@@ -12,7 +12,7 @@ import ./rules/score
 import ./rules/solver
 import ./sound
 
-pub var level = progress.first_unfinished() else campaign.levels[0]
+pub var level = (progress.first_unfinished() else campaign.levels[0]).checked()
 pub var game = @level.start
 pub var aim = Aim.opening(@game)
 

@@ -44,7 +44,7 @@ test "every level's route can be played through on the page" {
   set_time_limit(5m)
   tab = open_game()
   for puzzle in campaign.levels {
-    for step in puzzle.route {
+    for step in puzzle.checked().route {
       tab.click("Face {step.facing.name}")
       helpers.spell(tab, step.word)
       tab.press("enter")

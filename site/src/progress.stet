@@ -1,6 +1,7 @@
 // The player's stars, which are kept in the browser.
 import storage
 import ./levels/campaign
+import ./levels/written { WrittenLevel }
 import ./rules/level { Level }
 import ./rules/score { Scores, Stars }
 
@@ -12,4 +13,6 @@ pub fn stars(name: Str) -> Stars { @saved.value.stars(name) }
 
 pub fn record(puzzle: Level, earned: Stars) { @saved.change(it => it.record(puzzle.name, earned)) }
 
-pub fn first_unfinished() -> Level? { campaign.levels.first_where(puzzle => stars(puzzle.name) == 0) }
+pub fn first_unfinished() -> WrittenLevel? {
+  campaign.levels.first_where(puzzle => stars(puzzle.name) == 0)
+}

@@ -1,12 +1,11 @@
 // Levels in which the ant's own holes get in its way.
-import ../rules/level { Level }
-import ./written { written_level }
+import ./written { WrittenLevel }
 
-pub const levels: List<Level> = [
-  written_level(
-    "Potholes",
-    "Every bite leaves holes. You can fly over one, but you can't land in it or bite across it.",
-    """
+pub const levels: List<WrittenLevel> = [
+  WrittenLevel {
+    name: "Potholes",
+    tip: "Every bite leaves holes. You can fly over one, but you can't land in it or bite across it.",
+    map: """
       F I P O R S R P O G ~
       D I C N T N D O B E ~
       C N W O ~ ~ T R H A ~
@@ -17,12 +16,12 @@ pub const levels: List<Level> = [
       T R F N A ~ L E T S W
       G A ^ A E ~ * B R O E
       """,
-    "south AN, west EGG, north DIRT, east ROBE",
-  ),
-  written_level(
-    "Save Some for Later",
-    "A letter can only be bitten once. Look at what you'll need before you spend it.",
-    """
+    route: "south AN, west EGG, north DIRT, east ROBE",
+  },
+  WrittenLevel {
+    name: "Save Some for Later",
+    tip: "A letter can only be bitten once. Look at what you'll need before you spend it.",
+    map: """
       L I ^ T ~ E * N M I T
       D T A I ~ P T E C I I
       N O U D I N @ T K I S
@@ -33,12 +32,12 @@ pub const levels: List<Level> = [
       E R A O N E V L D C M
       ~ ~ K T G S I P E A P
       """,
-    "east KIT, north IT, west BEE, south VINE, east MINT",
-  ),
-  written_level(
-    "Two for the Larder",
-    "Flying over a seed won't do. You have to land on each one.",
-    """
+    route: "east KIT, north IT, west BEE, south VINE, east MINT",
+  },
+  WrittenLevel {
+    name: "Two for the Larder",
+    tip: "Flying over a seed won't do. You have to land on each one.",
+    map: """
       ~ O R S L ~ ~ ~ B M W
       ~ E ^ J ~ ~ E D E S E
       C E F G N A ~ E C H L
@@ -50,12 +49,12 @@ pub const levels: List<Level> = [
       K O F N N T O O ~ ~ R
       T C A O E D U N ~ E W
       """,
-    "north JOG, south ON, west END, south LOUD, east SEED",
-  ),
-  written_level(
-    "The Long Way Round",
-    "An ant on the edge stays on the edge, since there's nothing beyond it to bite.",
-    """
+    route: "north JOG, south ON, west END, south LOUD, east SEED",
+  },
+  WrittenLevel {
+    name: "The Long Way Round",
+    tip: "An ant on the edge stays on the edge, since there's nothing beyond it to bite.",
+    map: """
       F A C B A ~ T R A M K P
       Y R S M L ~ P A G N I D
       N O N C ~ A C W K T I I
@@ -67,12 +66,12 @@ pub const levels: List<Level> = [
       S E S N ~ E G ~ ~ E E B
       I ^ C E A R O G C N R I
       """,
-    "north JAW, east COOL, west DAY, south GO, east HAZEL, north PORT",
-  ),
-  written_level(
-    "Crossed Tracks",
-    "Try working backward from the nest. Which word could throw you there?",
-    """
+    route: "north JAW, east COOL, west DAY, south GO, east HAZEL, north PORT",
+  },
+  WrittenLevel {
+    name: "Crossed Tracks",
+    tip: "Try working backward from the nest. Which word could throw you there?",
+    map: """
       I B A K W A E C U Y T T E
       A M P C E L N ~ E F H D M
       A W N L R E S ~ C B E P ~
@@ -85,6 +84,6 @@ pub const levels: List<Level> = [
       R E I U N S ~ ~ T S P R P
       A ^ L P ~ ~ * N T I A S T
       """,
-    "east FIG, north MEAL, east AN, south UP, west BEE, north WASP, east STAIN",
-  ),
+    route: "east FIG, north MEAL, east AN, south UP, west BEE, north WASP, east STAIN",
+  },
 ]

@@ -5,13 +5,13 @@ import ../rules/words
 expect Set.of(levels.map(each_level => each_level.name)).size == 20
 
 test "each route is in everyday words, and no route is shorter" {
-  puzzle = levels[each(0..20)]
+  puzzle = levels[each(0..20)].checked()
   expect puzzle.route.all(bite => words.is_everyday(bite.word))
   expect solver.shortest_route(puzzle.start, :whole_list)?.size == puzzle.par()
 }
 
 test "following the hints gets home in par, in everyday words" {
-  puzzle = levels[each(0..20)]
+  puzzle = levels[each(0..20)].checked()
   var game = copy puzzle.start
   while solver.suggest(game) is some(bite) {
     expect words.is_everyday(bite.word)

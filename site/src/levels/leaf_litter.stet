@@ -1,24 +1,23 @@
 // The first levels, which teach biting, turning and seeds.
-import ../rules/level { Level }
-import ./written { written_level }
+import ./written { WrittenLevel }
 
-pub const levels: List<Level> = [
-  written_level(
-    "First Snap",
-    "Spell a word from the three letters ahead, then bite. The recoil throws you three squares backward.",
-    """
+pub const levels: List<WrittenLevel> = [
+  WrittenLevel {
+    name: "First Snap",
+    tip: "Spell a word from the three letters ahead, then bite. The recoil throws you three squares backward.",
+    map: """
       . . . . ~ ~ . .
       . . . . ~ ~ ~ .
       T A N @ ~ ~ ^ .
       . . . ~ ~ ~ . .
       . . . ~ ~ . . .
       """,
-    "west ANT",
-  ),
-  written_level(
-    "Round the Bend",
-    "Turning is free. To fly south, face north.",
-    """
+    route: "west ANT",
+  },
+  WrittenLevel {
+    name: "Round the Bend",
+    tip: "Turning is free. To fly south, face north.",
+    map: """
       . ~ ~ . . . . . K
       . . ~ . . . . . O
       . . . . . . ~ . A
@@ -27,12 +26,12 @@ pub const levels: List<Level> = [
       . . . . . . . ~ ~
       . . . . . . . . ^
       """,
-    "west FERN, north OAK",
-  ),
-  written_level(
-    "Pick Your Bite",
-    "A bite takes the nearest two to five letters. The numbered rings show where each length would land you.",
-    """
+    route: "west FERN, north OAK",
+  },
+  WrittenLevel {
+    name: "Pick Your Bite",
+    tip: "A bite takes the nearest two to five letters. The numbered rings show where each length would land you.",
+    map: """
       T M S E K T ~ ~ ^ G S
       E G S P U K L Y L Y A
       B I I ~ ~ S N S C K F
@@ -41,12 +40,12 @@ pub const levels: List<Level> = [
       T G I ~ A G C L E M ~
       C A A ~ S C R O L A ~
       """,
-    "east LAP, south ASH, west STEM",
-  ),
-  written_level(
-    "Packed Lunch",
-    "The colony is hungry. Land on the seed before you go home.",
-    """
+    route: "east LAP, south ASH, west STEM",
+  },
+  WrittenLevel {
+    name: "Packed Lunch",
+    tip: "The colony is hungry. Land on the seed before you go home.",
+    map: """
       B U G T E L M ~ A A R
       E E E R D L D ~ E E K
       F M R C Y E U M I A T
@@ -55,12 +54,12 @@ pub const levels: List<Level> = [
       ~ ~ G ~ ~ ~ U I W G A
       N T ^ ~ T ~ * O E B N
       """,
-    "west HAM, north MUD, east BONE",
-  ),
-  written_level(
-    "Small Mouthfuls",
-    "A word of two letters can line up a much longer one.",
-    """
+    route: "west HAM, north MUD, east BONE",
+  },
+  WrittenLevel {
+    name: "Small Mouthfuls",
+    tip: "A word of two letters can line up a much longer one.",
+    map: """
       G U R B N E ~ A ^ P I
       ~ E R ~ ~ N ~ N L B T
       ~ N ~ E C E I @ B G E
@@ -71,6 +70,6 @@ pub const levels: List<Level> = [
       H Y L D A S I R M C G
       A B I R T H F L R A S
       """,
-    "north AN, east ANT, south TOAD, west GRUB",
-  ),
+    route: "north AN, east ANT, south TOAD, west GRUB",
+  },
 ]

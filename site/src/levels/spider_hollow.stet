@@ -1,12 +1,11 @@
 // Levels with spiders.
-import ../rules/level { Level }
-import ./written { written_level }
+import ./written { WrittenLevel }
 
-pub const levels: List<Level> = [
-  written_level(
-    "Mind the Web",
-    "A spider's web covers the eight squares around it. Fly over it, but don't land in it.",
-    """
+pub const levels: List<WrittenLevel> = [
+  WrittenLevel {
+    name: "Mind the Web",
+    tip: "A spider's web covers the eight squares around it. Fly over it, but don't land in it.",
+    map: """
       U T ^ ~ ~ R S E D R E
       ~ E N A I ~ ~ P N N S
       ~ B H B N # O S S M P
@@ -17,12 +16,12 @@ pub const levels: List<Level> = [
       L R O M A N P S Y A O
       U E K S G T O A E O I
       """,
-    "west MUD, south POND, east DEER",
-  ),
-  written_level(
-    "Silk Road",
-    "The letters under a web are still good to bite.",
-    """
+    route: "west MUD, south POND, east DEER",
+  },
+  WrittenLevel {
+    name: "Silk Road",
+    tip: "The letters under a web are still good to bite.",
+    map: """
       A G A L R E E K T H A
       S R L O T C L A E E S
       L C I G U S V B O D A
@@ -34,12 +33,12 @@ pub const levels: List<Level> = [
       ~ E ^ A # ~ * A G T O
       I A N D D N R M R U N
       """,
-    "east OLD, south AN, west EGG, north VOLE, east GOAT",
-  ),
-  written_level(
-    "Two Weavers",
-    "Long words need room, both ahead of you and behind.",
-    """
+    route: "east OLD, south AN, west EGG, north VOLE, east GOAT",
+  },
+  WrittenLevel {
+    name: "Two Weavers",
+    tip: "Long words need room, both ahead of you and behind.",
+    map: """
       U N O F T A W O E Y A L
       D S R B T O I O A S D ~
       I U C F I U M G N R E ~
@@ -51,12 +50,12 @@ pub const levels: List<Level> = [
       I N A C T ~ ~ B O # T H
       E H R U B S * E B ~ ~ ^
       """,
-    "south BE, east DAWN, west BUT, north MAIL, west SHRUB",
-  ),
-  written_level(
-    "So Near",
-    "The nest is only a few squares away. The way there isn't.",
-    """
+    route: "south BE, east DAWN, west BUT, north MAIL, west SHRUB",
+  },
+  WrittenLevel {
+    name: "So Near",
+    tip: "The nest is only a few squares away. The way there isn't.",
+    map: """
       M L A O O I E E B L D T T
       O T I F I W S L # A E N D
       ~ ~ E N T R * P H A ^ O A
@@ -69,12 +68,12 @@ pub const levels: List<Level> = [
       N I M T A # E L U N I M O
       ~ ~ I A E S M T R T N M H
       """,
-    "north LEAP, east GOAL, south AT, west SUN, south HOME, west RENT",
-  ),
-  written_level(
-    "Thread the Needle",
-    "Three spiders, two seeds, and very little to spare.",
-    """
+    route: "north LEAP, east GOAL, south AT, west SUN, south HOME, west RENT",
+  },
+  WrittenLevel {
+    name: "Thread the Needle",
+    tip: "Three spiders, two seeds, and very little to spare.",
+    map: """
       R L F R G N R A T R C G U
       M P L E E L K # R M M A O
       O N E I P O P A D ^ R S S
@@ -87,6 +86,6 @@ pub const levels: List<Level> = [
       M T T F E M R D N R N A A
       I E C T M R S S A R I K K
       """,
-    "north DIRT, east TREE, south ME, west CROW, east EGG, south WORM, west PINE",
-  ),
+    route: "north DIRT, east TREE, south ME, west CROW, east EGG, south WORM, west PINE",
+  },
 ]

@@ -1,12 +1,11 @@
 // Levels with toads, and then with everything at once.
-import ../rules/level { Level }
-import ./written { written_level }
+import ./written { WrittenLevel }
 
-pub const levels: List<Level> = [
-  written_level(
-    "Forty Winks",
-    "A toad's tongue reaches two squares in a line. It watches one landing and dozes through the next.",
-    """
+pub const levels: List<WrittenLevel> = [
+  WrittenLevel {
+    name: "Forty Winks",
+    tip: "A toad's tongue reaches two squares in a line. It watches one landing and dozes through the next.",
+    map: """
       E I N C S I W E ~ ~ E
       T W H C H N N M E M H
       R N G R T U A R I I E
@@ -17,12 +16,12 @@ pub const levels: List<Level> = [
       Y P & H ~ L ~ E T ~ ~
       K N ^ E ~ O I R M F A
       """,
-    "south HE, west DEN, north DAWN, east FARM",
-  ),
-  written_level(
-    "Soggy Bottom",
-    "Toads watch your first, third and fifth landings.",
-    """
+    route: "south HE, west DEN, north DAWN, east FARM",
+  },
+  WrittenLevel {
+    name: "Soggy Bottom",
+    tip: "Toads watch your first, third and fifth landings.",
+    map: """
       H L ^ E ~ ~ N D R E E
       R D D W ~ C A G E M U
       C E U T ~ ~ @ O G B S
@@ -34,12 +33,12 @@ pub const levels: List<Level> = [
       G D R Y A M E I A I U
       I S E I G I P T M ~ ~
       """,
-    "east BOG, north WE, west SAP, south SEED, east DEER",
-  ),
-  written_level(
-    "Light Sleepers",
-    "If you'd arrive while a toad is awake, find a way that's one bite longer.",
-    """
+    route: "east BOG, north WE, west SAP, south SEED, east DEER",
+  },
+  WrittenLevel {
+    name: "Light Sleepers",
+    tip: "If you'd arrive while a toad is awake, find a way that's one bite longer.",
+    map: """
       L D A P W G I N Z E G ~ ~
       P A A A R S A N P L S R S
       R I B O N O ~ ~ I ~ ^ & E
@@ -52,12 +51,12 @@ pub const levels: List<Level> = [
       M A T T L N E S R U A ~ S
       A O E L O F F K A N R ~ P
       """,
-    "west DOOR, east IT, north ZIP, east OWL, south FERN, west ROBIN",
-  ),
-  written_level(
-    "Bad Neighbors",
-    "Toads doze. Spiders never do.",
-    """
+    route: "west DOOR, east IT, north ZIP, east OWL, south FERN, west ROBIN",
+  },
+  WrittenLevel {
+    name: "Bad Neighbors",
+    tip: "Toads doze. Spiders never do.",
+    map: """
       O A L O K ~ S E R R H U L
       A L Y C W ~ N D M H ~ ~ ~
       F R O E H I T A O T I S L
@@ -70,12 +69,12 @@ pub const levels: List<Level> = [
       E F B N A L A G E T A A R
       O P A P B E I I D M T I I
       """,
-    "west IT, south PIG, east PLANT, west IF, north HAWK, west MOTH, east SUN",
-  ),
-  written_level(
-    "The Last Snap",
-    "Three seeds, four predators, and everything you've learned.",
-    """
+    route: "west IT, south PIG, east PLANT, west IF, north HAWK, west MOTH, east SUN",
+  },
+  WrittenLevel {
+    name: "The Last Snap",
+    tip: "Three seeds, four predators, and everything you've learned.",
+    map: """
       G ~ ~ ~ ~ S E R M E I Y S
       O M L S A O G S E N M N B
       I E V N N P # T * R S L S
@@ -88,6 +87,6 @@ pub const levels: List<Level> = [
       M L & ~ M # ~ ~ S A D L R
       H C A A E E ~ L O T I T R
       """,
-    "east MOTH, south MOLE, west VINE, north ME, east TUNE, west LAD, north STAR, east ROAST",
-  ),
+    route: "east MOTH, south MOLE, west VINE, north ME, east TUNE, west LAD, north STAR, east ROAST",
+  },
 ]

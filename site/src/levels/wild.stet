@@ -1,5 +1,5 @@
-// Grows a level from a seed. It lays words along a random walk, and fills in the forest around them.
-// All of that only proposes a level, and `Level.checked` decides.
+// Grows a level from a seed. It lays words along a random walk, and fills in the forest around
+// them. All of that only proposes a level, and `Level.checked` decides.
 import random { Rng }
 import ../rules/game { Game }
 import ../rules/grid { Direction, Spot }
@@ -39,7 +39,11 @@ fn propose(edit rng: Rng) -> Game? {
   var sketch = Sketch { floor, stops: [ant] }
   for _ in 0..bite_count {
     (facing, length) = try rng.choice(sketch.possible_bites())
-    sketch.lay_word(facing, try rng.choice(words.everyday.filter(word => word.size == length)), edit rng)
+    sketch.lay_word(
+      facing,
+      try rng.choice(words.everyday.filter(word => word.size == length)),
+      edit rng,
+    )
   }
 
   seeds = [sketch.stops[2], sketch.stops[4]]

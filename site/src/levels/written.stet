@@ -3,12 +3,13 @@ import ../rules/grid { Direction }
 import ../rules/level { Level }
 import ../rules/maps { read_map }
 
-// Makes a level from a map and a route such as "west FERN, north OAK". The levels are constants, so
-// this runs at build time, and a route that doesn't get home stops the build.
-pub fn written_level(name: Str, tip: Str, map: Str, route: Str) -> Level {
-  start = read_map(map) else panic("a level's map can't be read")
-  bites = route.split(',').list().map(read_bite)
-  Level.checked(name, tip, start, bites) else panic("a level's route doesn't get home")
+// A level as it's written down. Its route reads like "west FERN, north OAK".
+pub data WrittenLevel { key name: Text, tip: Text, map: Text, route: Text }
+
+pub fn WrittenLevel.checked(self) -> Level {
+  start = read_map(@map) else panic("a level's map can't be read")
+  bites = @route.split(',').list().map(read_bite)
+  Level.checked(@name, @tip, start, bites) else panic("a level's route doesn't get home")
 }
 
 fn read_bite(text: Str) -> Bite {

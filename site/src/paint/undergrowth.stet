@@ -9,7 +9,9 @@ const pixels_per_leaf = 2400.0
 const fern_count = 14
 
 // Each has its place, as shares of the window's width and height, and its radius.
-const toadstools: List<(F64, F64, F64)> = [(0.012, 0.84, 30.0), (0.035, 0.94, 19.0), (0.93, 0.99, 38.0), (0.985, 0.94, 22.0)]
+const toadstools: List<(F64, F64, F64)> = [
+  (0.012, 0.84, 30.0), (0.035, 0.94, 19.0), (0.93, 0.99, 38.0), (0.985, 0.94, 22.0),
+]
 
 pub fn draw(pen: Pen, hue: F64) {
   (width, height) = begin_picture(pen)

@@ -7,12 +7,18 @@ pub type Level {
   pub readonly start: Game,
   pub readonly route: List<Bite>,
 }
-  claim @start.after(@route) is some(finish) and finish.is_won()
+  claim wins(@start, @route)
+
+fn wins(start: Game, route: [Bite]) -> Bool {
+  start.after(route) is some(finish) and finish.is_won()
+}
 
 // Plays the route through, and returns none unless it gets the ant home with every seed.
 pub fn Level.checked(name: Str, tip: Str, start: Game, route: [Bite]) -> Level? {
-  finish = try start.after(route)
-  if not finish.is_won() { return none }
+  claim (result is not none) == (start.after(route) is some(finish) and finish.is_won())
+  claim if result is some(made) { identical(made.start, start) and made.route == route }
+
+  if not wins(start, route) { return none }
   Level { name, tip, start, route }
 }
 

@@ -7,9 +7,14 @@ const default_hue = 55.0
 
 // This has a canvas of its own, since it only changes with the chapter or the window's size.
 pub view Backdrop() {
-  live hue = campaign.chapter_of(play.level)?.hue else default_hue
+  live hue = campaign.chapter_of(play.level.name)?.hue else default_hue
 
-  <canvas class="backdrop" aria-hidden="true" key={"{@hue}"} on.mount={await keep_painted(element, @hue)}></canvas>
+  <canvas
+    class="backdrop"
+    aria-hidden="true"
+    key={"{@hue}"}
+    on.mount={await keep_painted(element, @hue)}
+  ></canvas>
 }
 
 fn keep_painted(canvas: HTMLCanvasElement, hue: F64) {

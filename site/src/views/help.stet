@@ -7,7 +7,9 @@ pub view Help(on.close) {
   <dialog.Dialog aria-label="How to play" on.close={on.close()}>
     <header>
       <h2>"How to play"</h2>
-      <button class="ghost icon" aria-label="Close" on.click={on.close()}><Icon name={icons.x}/></button>
+      <button class="ghost icon" aria-label="Close" on.click={on.close()}>
+        <Icon name={icons.x}/>
+      </button>
     </header>
     <p class="tip">
       "A trap-jaw ant can launch itself by snapping its jaws against the ground. "

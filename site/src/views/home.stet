@@ -12,8 +12,10 @@ pub view Home(on.browse) {
     <p role="status">
       "{@squares} squares in {play.game.bites.size.with_noun("bite", "bites")}, and not one step forward."
     </p>
-    if campaign.level_after(play.level) is some(next) {
-      <button class="primary big" autofocus on.click={play.open(next)}>"Next level"</button>
+    if campaign.level_after(play.level.name) is some(next) {
+      <button class="primary big" autofocus on.click={play.open(next.checked())}>
+        "Next level"
+      </button>
     } else {
       <p class="tip">"That's the end of this trail. The colony eats well tonight."</p>
       <button class="primary big" autofocus on.click={on.browse()}>"Choose a level"</button>

@@ -29,8 +29,12 @@ pub view LevelPicker(on.close) {
     for chapter in campaign.chapters {
       <h3 class="eyebrow">{chapter.name}</h3>
       <div class="choices">
-        for puzzle in chapter.levels key puzzle.name {
-          <Choice name={puzzle.name} number={campaign.number_of(puzzle)} on.choose={choose(puzzle)}/>
+        for puzzle in chapter.levels {
+          <Choice
+            name={puzzle.name}
+            number={campaign.number_of(puzzle.name)}
+            on.choose={choose(puzzle.checked())}
+          />
         }
       </div>
     }

@@ -7,8 +7,8 @@ pub view Heading() {
   live seed_count = play.level.start.seeds.size
 
   <section class="heading">
-    if campaign.chapter_of(play.level) is some(chapter)
-        and campaign.number_of(play.level) is some(number) {
+    if campaign.chapter_of(play.level.name) is some(chapter)
+        and campaign.number_of(play.level.name) is some(number) {
       <p class="eyebrow">"Level {number} · {chapter.name}"</p>
     }
     <h2>{play.level.name}</h2>
