@@ -194,6 +194,8 @@ dialog > * { margin: 0; }
 dialog > header { display: flex; align-items: center; gap: 0.75rem; }
 dialog > header h2 { flex: 1; }
 dialog h3 { margin-top: 0.4rem; }
+dialog ol { display: grid; gap: 0.9rem; padding-top: 0.5rem; font-size: 1rem; }
+dialog .shortcuts { min-width: 13.5rem; }
 .total { color: var(--amber); }
 
 .choices { display: grid; grid-template-columns: repeat(auto-fit, minmax(5.8rem, 1fr)); gap: 0.5rem; }
