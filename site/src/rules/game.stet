@@ -26,17 +26,43 @@ fn can_stand(floor: Ground, spot: Spot) -> Bool {
 
 // Returns none if the ant couldn't stand there.
 pub fn Game.start(floor: Ground, ant: Spot, seeds: [Spot]) -> Game? {
+  claim (result is not none) == (floor.at(ant) is some(:letter(_) | :moss | :nest))
+  claim if result is some(game) {
+    game.ground == floor and game.ant == ant and game.seeds == seeds and game.bites.is_empty()
+  }
+
   if not can_stand(floor, ant) { return none }
   Game { ground: floor, ant, seeds, bites: [] }
 }
 
-pub fn Game.is_won(self) -> Bool { @ground.at(@ant) == :nest and @seeds.is_empty() }
+pub fn Game.is_won(self) -> Bool {
+  // The ant is on the nest, and has left no seed anywhere.
+  claim result == (@ground.at(@ant) == :nest and not any spot: Spot { @seeds.has(spot) })
+
+  @ground.at(@ant) == :nest and @seeds.is_empty()
+}
 
 // Toads watch the first landing, doze through the second, and so on.
 pub fn Game.are_toads_awake(self) -> Bool { @bites.size % 2 == 0 }
 
+// Whether a predator on one spot would catch an ant that the next bite landed on the other.
+spec fn catches(game: Game, predator: Spot, landing: Spot) -> Bool {
+  across = (landing.x - predator.x).abs()
+  down = (landing.y - predator.y).abs()
+  match game.ground.at(predator) {
+    some(:spider) => across <= 1 and down <= 1
+    some(:toad) => game.bites.size % 2 == 0 and across + down <= 2 and (across == 0 or down == 0)
+    else => false
+  }
+}
+
 // What would go wrong if the next bite landed the ant on this spot.
 pub fn Game.hazard_at(self, spot: Spot) -> Hazard? {
+  // A landing is safe just when the square is firm, and no predator would catch the ant there.
+  claim (result is none)
+    == (@ground.at(spot) is some(:letter(_) | :moss | :nest)
+      and not any predator: Spot { catches(self, predator, spot) })
+
   square = @ground.at(spot) else return :edge
   if square == :hole { return :hole }
   if square == :puddle { return :puddle }
@@ -77,26 +103,34 @@ pub fn Game.refusal(self, bite: Bite) -> Refusal? {
   none
 }
 
-// Whether the spot is one of the `length` squares nearest the ant's jaws.
-spec fn is_bitten(ant: Spot, facing: Direction, length: Int, spot: Spot) -> Bool {
+// Whether the spot is one of the `length` squares nearest the jaws of an ant at x and y.
+spec fn is_bitten(x: Int, y: Int, facing: Direction, length: Int, spot: Spot) -> Bool {
   match facing {
-    :north => spot.x == ant.x and 0 < ant.y - spot.y <= length
-    :east => spot.y == ant.y and 0 < spot.x - ant.x <= length
-    :south => spot.x == ant.x and 0 < spot.y - ant.y <= length
-    :west => spot.y == ant.y and 0 < ant.x - spot.x <= length
+    :north => spot.x == x and 0 < y - spot.y <= length
+    :east => spot.y == y and 0 < spot.x - x <= length
+    :south => spot.x == x and 0 < spot.y - y <= length
+    :west => spot.y == y and 0 < x - spot.x <= length
   }
 }
 
 fn dig(edit floor: Ground, ant: Spot, facing: Direction, length: Size) {
   claim every spot: Spot {
     floor.at(spot)
-      == if is_bitten(ant, facing, length, spot) { some(:hole) } else { (old floor).at(spot) }
+      == if is_bitten(ant.x, ant.y, facing, length, spot) {
+        some(:hole)
+      } else {
+        (old floor).at(spot)
+      }
   }
 
   for dug in 0..length {
     invariant every spot: Spot {
       floor.at(spot)
-        == if is_bitten(ant, facing, dug, spot) { some(:hole) } else { (old floor).at(spot) }
+        == if is_bitten(ant.x, ant.y, facing, dug, spot) {
+          some(:hole)
+        } else {
+          (old floor).at(spot)
+        }
     }
 
     floor.set(ant.toward(facing, dug + 1), :hole)
@@ -124,7 +158,7 @@ pub fn Game.bite(edit self, bite: Bite) {
   // Each bitten square held a letter, so none was a hole. Now each is, and no other has changed.
   claim if succeeds {
     every spot: Spot {
-      if is_bitten(before.ant, bite.facing, length, spot) {
+      if is_bitten(before.ant.x, before.ant.y, bite.facing, length, spot) {
         before.ground.at(spot) is some(:letter(_)) and @ground.at(spot) == :hole
       } else {
         @ground.at(spot) == before.ground.at(spot)
@@ -147,12 +181,78 @@ pub fn Game.bite(edit self, bite: Bite) {
   @bites.push(bite)
 }
 
+// Whether the ant is thrown onto the spot by any bite of a route that starts at x and y.
+pub spec fn lands_on(x: Int, y: Int, route: [Bite], spot: Spot) -> Bool {
+  first = route.first() else return false
+  next_x = x - first.facing.dx * first.word.size
+  next_y = y - first.facing.dy * first.word.size
+  (spot.x == next_x and spot.y == next_y) or lands_on(next_x, next_y, route[1..], spot)
+}
+
+// Whether the spot is among those bitten along a route that starts at x and y.
+spec fn digs_up(x: Int, y: Int, route: [Bite], spot: Spot) -> Bool {
+  first = route.first() else return false
+  next_x = x - first.facing.dx * first.word.size
+  next_y = y - first.facing.dy * first.word.size
+  is_bitten(x, y, first.facing, first.word.size, spot) or digs_up(next_x, next_y, route[1..], spot)
+}
+
+// Whether a route that starts at x and y leaves the ant on the spot.
+pub spec fn ends_on(x: Int, y: Int, route: [Bite], spot: Spot) -> Bool {
+  spot.x == x - route.sum(bite => bite.facing.dx * bite.word.size)
+    and spot.y == y - route.sum(bite => bite.facing.dy * bite.word.size)
+}
+
+// Whether each bite is accepted in the game that the ones before it leave.
+spec fn is_accepted(game: Game, route: [Bite]) -> Bool {
+  first = route.first() else return true
+  game.refusal(first) is none
+    and game.after_bite(first) is some(next)
+    and is_accepted(next, route[1..])
+}
+
+// The game after this bite, or none if it's refused.
+fn Game.after_bite(self, bite: Bite) -> Game? {
+  claim (result is not none) == (@refusal(bite) is none)
+
+  var game = self
+  game.bite(bite) catch _ { return none }
+  game
+}
+
 // The game after all of these bites, or none if one is refused.
 pub fn Game.after(self, route: [Bite]) -> Game? {
+  claim (result is not none) == is_accepted(self, route)
+  claim if result is not none {
+    every bite in route { words.is_listed(bite.word) }
+  }
+
+  // Every bite counts, once and in order, and throws the ant by its length.
+  claim if result is some(finish) {
+    finish.bites == @bites + route and ends_on(@ant.x, @ant.y, route, finish.ant)
+  }
+
+  // The seeds that are left are those that it never landed on.
+  claim if result is some(finish) {
+    every seed: Spot {
+      finish.seeds.has(seed) == (@seeds.has(seed) and not lands_on(@ant.x, @ant.y, route, seed))
+    }
+  }
+
+  // Each bitten square held a letter and is now a hole, and no other has changed.
+  claim if result is some(finish) {
+    every spot: Spot {
+      if digs_up(@ant.x, @ant.y, route, spot) {
+        @ground.at(spot) is some(:letter(_)) and finish.ground.at(spot) == :hole
+      } else {
+        finish.ground.at(spot) == @ground.at(spot)
+      }
+    }
+  }
+
   first = route.first() else return self
-  var game = self
-  game.bite(first) catch _ { return none }
-  game.after(route[1..])
+  next = try @after_bite(first)
+  next.after(route[1..])
 }
 
 // Whatever is bitten, the ant never comes down beside a spider, or where a waking toad can reach.

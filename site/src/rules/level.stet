@@ -1,5 +1,7 @@
 // A level, which can't exist without a route that wins it.
-import ./game { Bite, Game }
+import ./game { Bite, Game, ends_on, lands_on }
+import ./grid { Spot }
+import ./words
 
 pub type Level {
   pub readonly name: Text,
@@ -23,3 +25,13 @@ pub fn Level.checked(name: Str, tip: Str, start: Game, route: [Bite]) -> Level? 
 }
 
 pub fn Level.par(self) -> Int { @route.size }
+
+// What a route that wins has done, said without `is_won` or `after`.
+pub proof fn route_gets_home(level: Level) {
+  spec ant = level.start.ant
+  claim every bite in level.route { words.is_listed(bite.word) }
+  claim every seed in level.start.seeds { lands_on(ant.x, ant.y, level.route, seed) }
+  claim any nest: Spot {
+    level.start.ground.at(nest) == :nest and ends_on(ant.x, ant.y, level.route, nest)
+  }
+}
