@@ -31,3 +31,14 @@ test "the preview goes by the farthest letter, and says what's wrong" {
   expect typed(letters).preview(clearing)
     == Preview { length: x - 5, landing: Spot { x, y: 0 }, verdict }
 }
+
+// The letters lie in alphabetical order, and run on past the word with copies of its own.
+test "every listed word is ready once it's typed" {
+  for word in words.listed {
+    ahead = (word.bytes.sorted() + word.bytes).reversed().utf8_lossy()
+    game = read_map("{ahead} @ . . . . .") else panic("the map can't be read")
+    var aim = Aim { facing: :west }
+    for letter in word.bytes { expect aim.add_letter(game, letter) }
+    expect aim.preview(game)?.verdict == :ready(Bite { facing: :west, word })
+  }
+}

@@ -1,7 +1,8 @@
 // The forest floor: what is on each square, and where the predators can reach.
 import ./grid { Spot }
 
-pub type Square = letter(u8) | moss | nest | hole | puddle | spider | toad
+pub type Letter = u8 where 'A' <= it <= 'Z'
+pub type Square = letter(Letter) | moss | nest | hole | puddle | spider | toad
 
 // Whether the square would bear the ant.
 pub fn Square.is_firm(self) -> Bool { self is :letter(_) | :moss | :nest }
@@ -17,7 +18,7 @@ pub fn Ground.at(self, spot: Spot) -> Square? {
   @rows[spot.y][spot.x]
 }
 
-pub fn Ground.letter_at(self, spot: Spot) -> u8? {
+pub fn Ground.letter_at(self, spot: Spot) -> Letter? {
   if @at(spot) is some(:letter(letter)) { letter } else { none }
 }
 

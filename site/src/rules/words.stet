@@ -2,14 +2,16 @@
 pub const shortest = 2
 pub const longest = 5
 
+pub type Word = Text where shortest <= it.size <= longest
+
 const everyday_text: Str = embed "everyday_words.txt"
 const other_text: Str = embed "other_words.txt"
 
 // Routes are made of these, so that no level depends on a word that few people know.
-pub const everyday: List<Text> = split(everyday_text)
+pub const everyday: List<Word> = split(everyday_text)
 
-const listed: Set<Text> = Set.of(everyday + split(other_text))
-const everyday_set: Set<Text> = Set.of(everyday)
+pub const listed: Set<Word> = Set.of(everyday + split(other_text))
+const everyday_set: Set<Word> = Set.of(everyday)
 
 // One word for each sorted run of letters. Everyday words are listed first, so they're preferred.
 const by_letters: Map<List<u8>, Text> = index_by_letters()
@@ -20,9 +22,16 @@ fn index_by_letters() -> Map<List<u8>, Text> {
   index
 }
 
-fn split(text: Str) -> List<Text> { text.words().list().map(word => Text(word)) }
+fn split(text: Str) -> List<Word> {
+  text.words().list().map(word => Word.of(Text(word)) else panic("a word is too short or too long"))
+}
 
-pub fn is_listed(word: Str) -> Bool { listed.has(word) }
+pub fn is_listed(word: Str) -> Bool {
+  claim if result { 2 <= word.size <= 5 }
+
+  listed.has(word)
+}
+
 pub fn is_everyday(word: Str) -> Bool { everyday_set.has(word) }
 
 // A listed word that uses just these letters, if there is one.
