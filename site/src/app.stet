@@ -3,14 +3,25 @@ import icons { Icon }
 import widgets/tooltips
 import ./commands
 import ./play
+import ./rules/game { Game }
+import ./rules/hints
+import ./rules/level { Level }
+import ./rules/solver
+import ./rules/turn { Turn }
 import ./sound
 import ./views/backdrop { Backdrop }
 import ./views/board { Board }
 import ./views/help { Help }
 import ./views/home { Home }
-import ./views/jaws { Jaws }
+import ./views/jaws { Jaws, Status }
 import ./views/level_picker { LevelPicker }
 import ./views/panel { Heading, Tools, WordsBitten }
+
+// A landing is previewed before it counts. A turn takes no bite but the one whose preview has been
+// shown, so these stop a handler from going around the turn, or from vouching for its own aim. The
+// search, the hints and a level's check only try bites out, and give back no bitten game.
+claim never uses Game.bite except [Turn.bite, solver.shortest_route, hints.next_hint, Level.checked]
+claim never uses Turn.mark_shown except [Status]
 
 view Page() {
   var is_choosing = false

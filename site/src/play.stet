@@ -10,11 +10,11 @@ import ./rules/hints { Hint }
 import ./rules/level { Level }
 import ./rules/score
 import ./rules/solver
+import ./rules/turn { Turn }
 import ./sound
 
 pub var level = (progress.first_unfinished() else campaign.levels[0]).checked()
-pub var game = @level.start
-pub var aim = Aim.opening(@game)
+var turn = first_turn(@level)
 
 // A letter that was just typed, but isn't among those ahead.
 pub var missed_letter: u8? = none
@@ -28,44 +28,54 @@ pub var hints_taken: Size = 0
 
 var history = undo.History<Game>.new()
 
+pub live game = @turn.game
+pub live aim = @turn.aim
+pub live is_shown = @turn.is_shown()
 pub live is_won = @game.is_won()
 pub live stars = score.stars_for(@hints_taken)
 pub live letters = @game.letters_ahead(@aim.facing)
 pub live word = @aim.word(@game)
-pub live preview = @aim.preview(@game)
+pub live preview = @turn.preview()
 pub live is_ready = @preview?.verdict is some(:ready(_))
 pub live is_stuck = not @is_won and solver.safe_bites(@game, :whole_list).is_empty()
 
+// A flight hides the preview, so none may be shown while a word is being spelled.
+tested claim @flight is none or @aim.picks.is_empty()
+
+fn first_turn(puzzle: Level) -> Turn { Turn(puzzle.start, Aim.opening(puzzle.start).facing) }
+
 // Every move ends here, which clears away whatever the last one left on the screen.
-fn set_aim(next: Aim) {
-  if next.picks.size > @aim.picks.size { sound.pick(next.picks.size) }
-  @aim = next
+fn set_turn(next: Turn) {
+  if next.aim.picks.size > @aim.picks.size { sound.pick(next.aim.picks.size) }
+  @turn = next
   @missed_letter = none
   @flight = none
 }
 
+pub fn mark_shown() { @turn.mark_shown() }
+
 pub fn face(facing: Direction) {
-  if not @is_won and facing != @aim.facing { set_aim(Aim { facing }) }
+  if not @is_won and facing != @aim.facing { set_turn(Turn(@game, facing)) }
 }
 
 pub fn toggle_letter(distance: Int) {
   if @is_won { return }
-  var next = copy @aim
-  next.toggle(@game, distance)
-  set_aim(next)
+  var next = copy @turn
+  next.toggle(distance)
+  set_turn(next)
 }
 
 pub fn type_letter(letter: u8) {
   if @is_won { return }
-  var next = copy @aim
-  if next.add_letter(@game, letter) { set_aim(next) } else { @missed_letter = letter }
+  var next = copy @turn
+  if next.add_letter(letter) { set_turn(next) } else { @missed_letter = letter }
 }
 
 pub fn erase_letter() {
   if @aim.picks.last() is some(distance) { toggle_letter(distance) }
 }
 
-pub fn clear_word() { set_aim(Aim { facing: @aim.facing }) }
+pub fn clear_word() { set_turn(Turn(@game, @aim.facing)) }
 
 // A press on the previewed landing bites. Any other in line turns the ant, and picks that letter.
 pub fn press_square(spot: Spot) {
@@ -75,14 +85,12 @@ pub fn press_square(spot: Spot) {
   toggle_letter(distance)
 }
 
-// Only the bite that's being previewed can be taken.
 pub fn take_bite() {
-  some(:ready(previewed)) = @preview?.verdict else return
-  after = @game.after([previewed]) else panic("a bite that was previewed as ready was refused")
-  jump = Flight { before: @game, aim: @aim, landing: after.ant }
-  set_aim(Aim { facing: previewed.facing })
+  var next = copy @turn
+  if not next.bite() { return }
+  jump = Flight { before: @game, aim: @aim, landing: next.game.ant }
   @history.record(@game)
-  @game = after
+  set_turn(next)
   @hint = none
   if @is_won { progress.record(@level, @stars) }
   sound.snap(@is_won)
@@ -108,8 +116,9 @@ action fly(jump: Flight) {
 
 pub fn undo_bite() {
   facing = @game.bites.last()?.facing else return
-  set_aim(Aim { facing })
-  @history.undo(edit @game)
+  var earlier = copy @game
+  @history.undo(edit earlier)
+  set_turn(Turn(earlier, facing))
   @hint = none
 }
 
@@ -119,9 +128,9 @@ pub fn take_hint() {
   if @hint != next { @hints_taken += 1 }
   @hint = next
   match next {
-    :nudge(suggested) => set_aim(Aim { facing: suggested.facing })
+    :nudge(suggested) => set_turn(Turn(@game, suggested.facing))
     :answer(suggested) => {
-      set_aim(Aim { facing: suggested.facing })
+      set_turn(Turn(@game, suggested.facing))
       for letter in suggested.word.bytes { type_letter(letter) }
     }
     :go_back(_) => clear_word()
@@ -135,8 +144,7 @@ pub fn open(puzzle: Level) {
 }
 
 pub fn restart() {
-  set_aim(Aim.opening(@level.start))
+  set_turn(first_turn(@level))
   @history.clear()
-  @game = @level.start
   @hint = none
 }

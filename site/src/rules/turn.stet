@@ -1,0 +1,97 @@
+// A game, and the bite that's being aimed in it. That bite can't be taken until it has been shown.
+import ./aim { Aim, Preview }
+import ./game { Game }
+import ./grid { Direction }
+import ./words
+
+pub type Turn {
+  pub readonly game: Game,
+  pub readonly aim: Aim,
+  // The last preview that the page showed in this turn.
+  shown: Preview? = none,
+}
+  // Only letters that the jaws can reach are picked, and none twice.
+  claim every pick in @aim.picks { 1 <= pick <= @game.letters_ahead(@aim.facing).size }
+  claim @aim.picks.all_distinct(pick => pick)
+
+pub fn Turn.new(game: Game, facing: Direction) -> Turn {
+  claim identical(result.game, game) and result.aim == Aim { facing } and result.shown is none
+
+  Turn { game, aim: Aim { facing } }
+}
+
+pub fn Turn.toggle(edit self, distance: Int) {
+  claim identical(@game, old @game) and @shown == old @shown
+
+  @aim.toggle(@game, distance)
+}
+
+pub fn Turn.add_letter(edit self, letter: u8) -> Bool {
+  claim identical(@game, old @game) and @shown == old @shown
+
+  @aim.add_letter(@game, letter)
+}
+
+pub fn Turn.mark_shown(edit self) {
+  claim identical(self, Turn { ..old self, shown: @aim.preview(@game) })
+
+  @shown = @preview()
+}
+
+pub fn Turn.is_shown(self) -> Bool { @shown == @preview() }
+
+pub fn Turn.preview(self) -> Preview? {
+  // The player is never told that a listed word isn't in the list.
+  claim if result?.verdict == :unlisted and not @game.is_won() {
+    not words.is_listed(@aim.word(@game))
+  }
+
+  proof if @aim.picks.size == @aim.reach() { fills_range(@aim.picks) }
+  @aim.preview(@game)
+}
+
+// Takes the bite that's being previewed. Returns false unless that's ready and has been shown.
+pub fn Turn.bite(edit self) -> Bool {
+  spec before = old self
+  spec preview = before.aim.preview(before.game)
+  claim result == (before.shown == preview and preview?.verdict is some(:ready(_)))
+  claim if not result { identical(self, before) }
+  claim if result and before.shown is some(shown) and shown.verdict is :ready(previewed) {
+    identical(some(@game), before.game.after([previewed])) and @game.ant == shown.landing
+  }
+
+  claim if result { @aim == Aim { facing: before.aim.facing } and @shown is none }
+
+  if not @is_shown() { return false }
+  some(:ready(previewed)) = @preview()?.verdict else return false
+  after = @game.after([previewed]) else panic("a bite that was previewed as ready was refused")
+  self = Turn(after, previewed.facing)
+  true
+}
+
+// If there are as many different picks as the farthest one's distance, none is skipped.
+proof fn fills_range(picks: [Int]) {
+  require picks.all_distinct(pick => pick), every pick in picks { 1 <= pick <= picks.size }
+  claim is_permutation(picks, range_list(1, picks.size + 1))
+
+  pigeonhole_in_range(picks, pick => pick, 1, picks.size + 1)
+  prove every pick in 1..=picks.size { picks.has(pick) }
+  prove every pick in picks + range_list(1, picks.size + 1) {
+    picks.count_of(pick) == range_list(1, picks.size + 1).count_of(pick)
+  } by {
+    prove 1 <= pick <= picks.size
+    prove picks.has(pick) and range_list(1, picks.size + 1)[pick - 1] == pick
+    counts_once(picks, pick)
+    counts_once(range_list(1, picks.size + 1), pick)
+  }
+}
+
+proof fn counts_once(picks: [Int], pick: Int) {
+  require picks.all_distinct(other => other)
+  claim picks.count_of(pick) == if picks.has(pick) { 1 } else { 0 }
+
+  if picks.size > 0 {
+    count_of_last(picks, pick)
+    counts_once(picks[..picks.size - 1], pick)
+  }
+}
