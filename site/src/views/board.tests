@@ -1,51 +1,21 @@
-import test_tabs { BrowserTab, TestColor, css, wait }
+import test_tabs { TestColor, wait }
 import ../helpers { ant, bite, open_level, spell, spelled, status, tally }
+import ./clearing { Clearing, leaf_green, open_clearing, warning_red }
 
 with test_tabs
 
-const leaf_green = TestColor { r: 185, g: 242, b: 124, a: 255 }
-const warning_red = TestColor { r: 255, g: 122, b: 112, a: 255 }
 const hole_black = TestColor { r: 6, g: 4, b: 3, a: 255 }
 
-// In a window this large, the clearing is centered and its squares are 96 pixels wide.
-data Clearing { tab: BrowserTab, columns: F64, rows: F64 }
-
-fn open_clearing(name: Str, columns: F64, rows: F64) -> Clearing {
-  tab = open_level(name)
-  tab.resize(1600, 1050)
-  Clearing { tab, columns, rows }
-}
-
-// Columns and rows count from 1, and a whole number is the middle of a square.
-fn Clearing.pixel(self, column: F64, row: F64) -> (F64, F64) {
-  box = @tab.bounding_box(css("#board"))
-  (
-    box.width / 2.0 + 96.0 * (column - 0.5 - @columns / 2.0),
-    box.height / 2.0 + 96.0 * (row - 0.5 - @rows / 2.0),
-  )
-}
-
-fn Clearing.click(self, column: F64, row: F64) {
-  (x, y) = @pixel(column, row)
-  @tab.point_at(css("#board"), x, y)
-  @tab.pointer_down()
-  @tab.pointer_up()
-}
-
-fn Clearing.color(self, column: F64, row: F64) -> TestColor {
-  wait(260ms)
-  (x, y) = @pixel(column, row)
-  @tab.color_at(css("#board"), x, y)
-}
-
 // The preview's thick ring covers this point, and an option's thin one doesn't.
-fn Clearing.ring_color(self, column: F64, row: F64) -> TestColor { @color(column, row + 0.387) }
+fn ring_color(clearing: Clearing, column: F64, row: F64) -> TestColor {
+  clearing.color(column, row + 0.387)
+}
 
 test "a bite is spelled and taken on the board, and lands where its ring was drawn" {
-  clearing = open_clearing("Round the Bend", 9.0, 7.0)
-  expect clearing.ring_color(9.0, 4.0) != leaf_green
+  clearing = open_clearing("Round the Bend", 9, 7)
+  expect ring_color(clearing, 9.0, 4.0) != leaf_green
   for column in [2.0, 4.0, 1.0, 3.0] { clearing.click(column, 4.0) }
-  expect spelled(clearing.tab) == "FERN" and clearing.ring_color(9.0, 4.0) == leaf_green
+  expect spelled(clearing.tab) == "FERN" and ring_color(clearing, 9.0, 4.0) == leaf_green
   expect clearing.color(1.0, 4.0) != hole_black
 
   clearing.click(9.0, 4.0)
@@ -60,7 +30,7 @@ test "a bite is spelled and taken on the board, and lands where its ring was dra
 }
 
 test "a press in line turns the ant, and one that's out of line or outside does nothing" {
-  clearing = open_clearing("Pick Your Bite", 11.0, 7.0)
+  clearing = open_clearing("Pick Your Bite", 11, 7)
   clearing.click(11.0, 4.0)
   clearing.click(2.0, 2.0)
   clearing.click(8.0, 0.0)
@@ -69,9 +39,9 @@ test "a press in line turns the ant, and one that's out of line or outside does 
 }
 
 test "an unsafe landing is ringed in red, and pressing it doesn't bite" {
-  clearing = open_clearing("First Snap", 8.0, 5.0)
+  clearing = open_clearing("First Snap", 8, 5)
   spell(clearing.tab, "AN")
-  expect clearing.ring_color(6.0, 3.0) == warning_red
+  expect ring_color(clearing, 6.0, 3.0) == warning_red
   clearing.click(6.0, 3.0)
   expect tally(clearing.tab) == "Bites 0, Par 1"
 }
@@ -79,7 +49,7 @@ test "an unsafe landing is ringed in red, and pressing it doesn't bite" {
 fn is_reddened(color: TestColor) -> Bool { color.r > color.g + 70 }
 
 test "a toad's reach is red while it watches, and not while it dozes" {
-  clearing = open_clearing("Forty Winks", 11.0, 9.0)
+  clearing = open_clearing("Forty Winks", 11, 9)
   expect is_reddened(clearing.color(1.0, 8.3)) and not is_reddened(clearing.color(2.0, 9.3))
   bite(clearing.tab, "down", "HE")
   expect not is_reddened(clearing.color(1.0, 8.3))
