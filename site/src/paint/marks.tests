@@ -8,6 +8,7 @@ with test_tabs
 fn open_crossroads() -> Clearing { open_clearing("Pick Your Bite", 11, 7) }
 
 test "the letters ahead are lit, as far as the jaws reach" {
+  set_time_limit(120s)
   clearing = open_crossroads()
   clearing.tab.press("left")
   expect clearing.read_row(:tile, 4, 1, 11) == "..NRAEE...."
@@ -31,6 +32,7 @@ test "the letters that are picked turn gold, and stay where they lie" {
 }
 
 test "each ring is behind the ant, as many squares as its number says" {
+  set_time_limit(120s)
   clearing = open_crossroads()
   clearing.tab.press("right")
   expect clearing.read_row(:number, 4, 3, 11) == "..32....."

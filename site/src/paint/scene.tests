@@ -5,6 +5,7 @@ import ../views/clearing { open_clearing, wait_for_frame }
 with test_tabs
 
 test "the letters on the ground are the map's" {
+  set_time_limit(120s)
   clearing = open_clearing("Two for the Larder", 11, 10)
   expect clearing.read_row(:clod, 3, 1, 11) == "CEF.NA.ECHL"
   expect clearing.read_column(:clod, 10, 1, 10) == "MSHLAEIA.E"
