@@ -1,3 +1,4 @@
+import ../rules/model
 import ../rules/solver
 import ../rules/words
 
@@ -8,6 +9,11 @@ test "each route is in everyday words, and no route is shorter" {
   puzzle = levels[each(0..20)].checked()
   expect puzzle.route.all(bite => words.is_everyday(bite.word))
   expect solver.shortest_route(puzzle.start, :whole_list)?.size == puzzle.par()
+}
+
+test "par is the fewest bites that a plain search can win in" {
+  puzzle = levels[each(0..20)].checked()
+  expect model.fewest_bites(puzzle.start, limit: puzzle.par()) == puzzle.par()
 }
 
 test "following the hints gets home in par, in everyday words" {

@@ -1,4 +1,5 @@
 import ./maps { read_map }
+import ./model
 
 fn game_on(map: Str) -> Game { read_map(map) else panic("the map can't be read") }
 
@@ -28,4 +29,21 @@ test "there's no route if a seed can't be reached" {
 test "a rare word is suggested where no other will do" {
   expect route_on("K U A @ . . ^", :everyday) is none
   expect suggest(game_on("K U A @ . . ^")) == Bite { facing: :west, word: "AUK" }
+}
+
+test "the search agrees with a plain one, on boards with and without a way home" {
+  set_time_limit(120s)
+  var solved = 0
+  for variety in 0..1000 {
+    game = model.crowded_game(variety)
+    expect safe_bites(game, :whole_list).size == model.next_games(game).size
+    route = shortest_route(game, :whole_list)
+    expect route?.size == model.fewest_bites(game)
+    if route is some(bites) {
+      expect game.after(bites)?.is_won() == true
+      solved += 1
+    }
+  }
+
+  expect 500 <= solved <= 950
 }

@@ -1,0 +1,65 @@
+// A slow, plain way to find every bite and the fewest that win. It shares nothing with the search:
+// it tries every order of the letters, and remembers no position.
+import random
+import ./game { Bite, Game }
+import ./grid { Direction }
+import ./maps { read_map }
+
+fn orders(letters: [u8]) -> List<List<u8>> {
+  if letters.is_empty() { return [[]] }
+  var found = List<List<u8>>()
+  for i, letter in letters {
+    for rest in orders(letters[..i] + letters[i + 1..]) { found.push([letter] + rest) }
+  }
+
+  found
+}
+
+// The games that one bite can lead to, one for each direction and length.
+pub fn next_games(game: Game) -> List<Game> {
+  var games = List<Game>()
+  for facing in Direction.all {
+    letters = game.letters_ahead(facing)
+    for length in 1..=letters.size {
+      bites = orders(letters[..length]).map(word => Bite { facing, word: word.utf8_lossy() })
+      if bites.filter_map(bite => game.after([bite])).first() is some(next) { games.push(next) }
+    }
+  }
+
+  games
+}
+
+pub fn fewest_bites(start: Game, limit: Int = 99) -> Int? {
+  var games: List<Game> = [start]
+  for bites in 0..=limit {
+    if games.any(game => game.is_won()) { return bites }
+    games = games.flat_map(next_games)
+  }
+
+  none
+}
+
+// These letters spell so many words that routes often meet, having left different holes. The seed
+// and the nest go where a random walk landed, which spoils that walk if it bit their letters.
+pub fn crowded_game(variety: Int) -> Game {
+  var rng = random.new(variety)
+  filler = "AAAEEOOTTNNSH"
+  var symbols = List.filled_by(81, _ => filler[rng.below(filler.size)])
+  symbols[rng.below(81)] = '&'
+  symbols[40] = '@'
+  var walk: List<Game> = [game_in(symbols)]
+  while walk.size < 7 and rng.choice(next_games(walk[walk.size - 1])) is some(next) {
+    walk.push(next)
+  }
+
+  (seed, nest) = (walk[walk.size / 2].ant, walk[walk.size - 1].ant)
+  symbols[9 * seed.y + seed.x] = '*'
+  symbols[9 * nest.y + nest.x] = '^'
+  symbols[40] = '@'
+  game_in(symbols)
+}
+
+fn game_in(symbols: [u8]) -> Game {
+  read_map(symbols.chunks(9).map(row => row.utf8_lossy()).join("\n"))
+    else panic("the map can't be read")
+}
