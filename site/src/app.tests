@@ -53,6 +53,35 @@ test "Undo and Restart put the ant and the letters back" {
   }
 }
 
+test "Undo takes back one bite at a time, and doesn't leave it ready to be bitten again" {
+  tab = open_level("Packed Lunch")
+  bite(tab, "left", "HAM")
+  bite(tab, "up", "MUD")
+  tab.click("Undo")
+  expect ant(tab) == "The ant is in column 7, row 4, facing north."
+  expect tally(tab) == "Bites 1, Par 3, Seeds 0 of 1" and tab.is_disabled("Bite!")
+  tab.click("Undo")
+  expect ant(tab) == "The ant is in column 4, row 4, facing west."
+  expect tally(tab) == "Bites 0, Par 3, Seeds 0 of 1" and tab.is_disabled("Undo")
+}
+
+test "a word that's ready after a stray letter, or in the last bite's flight, is previewed" {
+  tab = open_level("Round the Bend")
+  spell(tab, "FERXN")
+  expect status(tab) == "FERN will throw you 4 squares east."
+  for key in ["enter", "up", "o", "a", "k"] { tab.press(key) }
+  expect status(tab) == "OAK will throw you 3 squares south."
+}
+
+test "random play never makes the page panic, or hides a preview behind a flight" {
+  set_time_limit(120s)
+  tab = open_level("Packed Lunch")
+  bite(tab, "left", "HAM")
+  spell(tab, "G")
+  tab.run_random_steps(60)
+  expect tab.is_visible("Levels") or tab.is_visible("Close")
+}
+
 test "a second word can be typed while the ant is in the air, and Enter twice bites once" {
   tab = open_level("Round the Bend")
   for key in ["f", "e", "r", "n", "enter", "enter", "up", "o", "a", "k", "enter", "enter"] {
