@@ -45,3 +45,11 @@ test "the ant is seen to fly from where it bit to where it lands" {
   rows = watch(clearing, "OAK", (9, 4), (9, 7)).map(square => square.1)
   expect is_flight(rows, 4.0, 7.0)
 }
+
+test "the squares are counted off as the ant passes over them" {
+  clearing = open_clearing("Round the Bend", 9, 7)
+  spell(clearing.tab, "FERN")
+  clearing.tab.press("enter")
+  wait_for_frame()
+  expect clearing.read_row(:number, 4, 3, 7) == "...12"
+}

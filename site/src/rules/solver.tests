@@ -47,3 +47,18 @@ test "the search agrees with a plain one, on boards with and without a way home"
 
   expect 500 <= solved <= 950
 }
+
+test "two ways to the same square are told apart by the holes that they leave" {
+  map = """
+    T O A E T A N S A
+    T T T N S N E T O
+    O N T A A T O ^ A
+    O H N O A O A H O
+    S A * E @ O T E N
+    O A O A O A N T T
+    E N T N N T H T O
+    N T A H S T A & H
+    O A E A S E N N A
+    """
+  expect route_on(map, :whole_list) == "TO AS NO ANT"
+}
