@@ -150,6 +150,4 @@ proof fn rearranges(picks: [Int], word: [u8], letters: [u8]) {
   prove picks.size <= letters.size
   permutation_map(picks, range_list(1, picks.size + 1), pick => letters.get(pick - 1) else 0)
   prove word == picks.map(pick => letters.get(pick - 1) else 0)
-  prove letters[..picks.size]
-    == range_list(1, picks.size + 1).map(pick => letters.get(pick - 1) else 0)
 }

@@ -124,6 +124,7 @@ fn dig(edit floor: Ground, ant: Spot, facing: Direction, length: Size) {
   }
 
   for dug in 0..length {
+    // The holes so far are those of a shorter bite.
     invariant every spot: Spot {
       floor.at(spot)
         == if is_bitten(ant.x, ant.y, facing, dug, spot) {

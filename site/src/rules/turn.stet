@@ -75,23 +75,9 @@ proof fn fills_range(picks: [Int]) {
   claim is_permutation(picks, range_list(1, picks.size + 1))
 
   pigeonhole_in_range(picks, pick => pick, 1, picks.size + 1)
-  prove every pick in 1..=picks.size { picks.has(pick) }
   prove every pick in picks + range_list(1, picks.size + 1) {
     picks.count_of(pick) == range_list(1, picks.size + 1).count_of(pick)
   } by {
-    prove 1 <= pick <= picks.size
     prove picks.has(pick) and range_list(1, picks.size + 1)[pick - 1] == pick
-    counts_once(picks, pick)
-    counts_once(range_list(1, picks.size + 1), pick)
-  }
-}
-
-proof fn counts_once(picks: [Int], pick: Int) {
-  require picks.all_distinct(other => other)
-  claim picks.count_of(pick) == if picks.has(pick) { 1 } else { 0 }
-
-  if picks.size > 0 {
-    count_of_last(picks, pick)
-    counts_once(picks[..picks.size - 1], pick)
   }
 }
