@@ -1,4 +1,4 @@
-import test_tabs { css }
+import test_tabs { BrowserTab, css }
 import ./helpers { open_game, spell, spelled, status, tally }
 
 with test_tabs
@@ -15,4 +15,61 @@ test "Enter leaves a clicked word as it is, if it can't be bitten" {
   for letter in ["N", "T", "A"] { tab.click(css(".tile", text: letter)) }
   tab.press("enter")
   expect spelled(tab) == "NTA" and status(tab) == "NTA isn't in the word list."
+}
+
+// Starts again with one bite taken and the next one ready, so that no button is disabled. The hints
+// spell both words, and leave the focus on the board.
+fn get_ready(tab: BrowserTab) {
+  tab.store(:local, "muted", none)
+  tab.reload()
+  for key in ["?", "?", "enter", "?", "?"] { tab.press(key) }
+}
+
+// The window is small, so that each step is quick to draw.
+fn open_third_level() -> BrowserTab {
+  tab = open_game()
+  tab.resize(360, 700)
+  tab.set_reduced_motion(true)
+  tab.store(:local, "stars", `{"best":{"First Snap":3,"Round the Bend":3}}`)
+  get_ready(tab)
+  expect tab.count(css("button:disabled")) == 0
+  tab
+}
+
+test "Enter does what Space does, on every button that's reached by Tab" {
+  set_time_limit(5m)
+  tab = open_third_level()
+  for (move, buttons) in [("shift+tab", "header button"), ("tab", ".panel button")] {
+    get_ready(tab)
+    for moves in 1..=tab.count(css(buttons)) {
+      screens = ["enter", "space"].map(key => {
+        get_ready(tab)
+        for _ in 0..moves { tab.press(move) }
+        expect tab.count(css("button:focus")) == 1
+        tab.press(key)
+        tab.screen()
+      })
+
+      expect screens[0] == screens[1]
+    }
+  }
+}
+
+test "after a click on any button, Enter takes the bite that's ready or does nothing" {
+  set_time_limit(5m)
+  tab = open_third_level()
+  for button in tab.bounding_boxes(css("button")) {
+    get_ready(tab)
+    tab.point_at(css("body"), button.x + button.width / 2.0, button.y + button.height / 2.0)
+    tab.pointer_down()
+    tab.pointer_up()
+    if tab.is_visible(css("dialog")) { tab.click("Close") }
+    (screen, word, is_ready) = (tab.screen(), spelled(tab), tab.is_enabled("Bite!"))
+    tab.press("enter")
+    if is_ready {
+      expect tab.texts(css(".bitten li")) == ["LAP", word]
+    } else {
+      expect tab.screen() == screen
+    }
+  }
 }
