@@ -27,7 +27,12 @@ view Page() {
   var is_choosing = false
   var is_reading_help = false
 
-  <main class="game dark" on.keydown={commands.press(event)}>
+  <main
+    class="game dark"
+    on.keydown={commands.press(event)}
+    on.keyup={commands.note_tab(event)}
+    on.pointerdown={commands.note_pointer()}
+  >
     <Backdrop/>
     <header>
       <h1>"The " <span class="backward">"B"</span> "ackward Bite"</h1>
@@ -45,7 +50,7 @@ view Page() {
     <Board/>
     <div class="panel">
       <Heading/>
-      if play.is_won and play.flight is none {
+      if play.is_home {
         <Home on.browse={@is_choosing = true}/>
       } else {
         <Jaws/>

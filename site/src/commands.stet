@@ -17,13 +17,28 @@ pub const all: List<Command<Action>> = [
   Command { id: Action.hint, label: "Take a hint", keys: "?" },
 ]
 
-// Until a bite is ready, Enter is left to whichever button has the focus.
-live available = all.filter(command => command.id != :bite or play.is_ready)
-
 var listener = shortcuts.Listener()
 
+// Whether the pointer has been pressed more recently than Tab.
+var is_pointing = false
+
+pub fn note_pointer() { @is_pointing = true }
+
+// A Tab that comes into the page from the browser's own bar is only heard as it's let go.
+pub fn note_tab(event: KeyEvent) {
+  if event.key == "Tab" { @is_pointing = false }
+}
+
+// Enter presses a button that the player has tabbed to, or that's offered once the ant is home. A
+// click leaves the focus on a button too, but Enter still means "bite" then.
+fn is_enter_for_button() -> Bool {
+  play.is_home or (not @is_pointing and not Window.find("button:focus", "").is_empty())
+}
+
 pub fn press(event: KeyEvent) {
-  if @listener.press(event, @available) is some(chosen) {
+  note_tab(event)
+  if event.key == "Enter" and is_enter_for_button() { return }
+  if @listener.press(event, all) is some(chosen) {
     run(chosen)
   } else if letter_of(event) is some(letter) {
     play.type_letter(letter)
@@ -31,7 +46,7 @@ pub fn press(event: KeyEvent) {
     return
   }
 
-  // Otherwise Enter after a misspelled word would press the last button that was clicked.
+  // Otherwise the Enter after a word would press a button that had been tabbed to.
   if not play.is_won { Window.focus("board") }
 }
 

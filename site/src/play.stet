@@ -32,6 +32,7 @@ pub live game = @turn.game
 pub live aim = @turn.aim
 pub live is_shown = @turn.is_shown()
 pub live is_won = @game.is_won()
+pub live is_home = @is_won and @flight is none
 pub live stars = score.stars_for(@hints_taken)
 pub live letters = @game.letters_ahead(@aim.facing)
 pub live word = @aim.word(@game)
