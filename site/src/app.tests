@@ -73,6 +73,13 @@ test "a word that's ready after a stray letter, or in the last bite's flight, is
   expect status(tab) == "OAK will throw you 3 squares south."
 }
 
+test "a stray letter after a word that's ready doesn't hide where it will land" {
+  tab = open_game()
+  spell(tab, "ANTS")
+  expect tab.is_enabled("Bite!")
+  expect status(tab) == "There's no S left in the letters ahead. ANT will throw you 3 squares east."
+}
+
 test "random play never makes the page panic, or hides a preview behind a flight" {
   set_time_limit(120s)
   tab = open_level("Packed Lunch")
