@@ -80,6 +80,17 @@ test "a stray letter after a word that's ready doesn't hide where it will land" 
   expect status(tab) == "There's no S left in the letters ahead. ANT will throw you 3 squares east."
 }
 
+test "no key leaves a bite ready without saying where it lands" {
+  set_time_limit(120s)
+  tab = open_level("Round the Bend")
+  for key in ["x", "f", "?", "left", "up", "backspace", "ctrl+z", "escape", "tab"] {
+    for step in ["left", "escape"] { tab.press(step) }
+    spell(tab, "FERN")
+    tab.press(key)
+    expect tab.is_enabled("Bite!") == status(tab).ends_with("FERN will throw you 4 squares east.")
+  }
+}
+
 test "random play never makes the page panic, or hides a preview behind a flight" {
   set_time_limit(120s)
   tab = open_level("Packed Lunch")

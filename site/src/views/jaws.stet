@@ -16,6 +16,13 @@ live status = if play.flight is not none {
   wording.describe_aim(play.aim, play.game)
 }
 
+// Whatever else there is to say, a bite that can be taken has its landing spelled out.
+tested claim if play.is_ready {
+  play.preview is some(shown)
+    and play.game.ant.bearing(shown.landing) is some((direction, squares))
+    and @status.contains("{squares} squares {direction.name}")
+}
+
 pub view Jaws() {
   <section class="jaws" aria-label="Your bite">
     <Compass/>
