@@ -11,7 +11,8 @@ live status = if play.flight is not none {
 } else if play.is_stuck {
   "No word is safe to bite from here. Undo, and try another way."
 } else if play.missed_letter is some(letter) {
-  "There's no {Char(letter)} left in the letters ahead."
+  missed = "There's no {Char(letter)} left in the letters ahead."
+  if play.is_ready { "{missed} {wording.describe_aim(play.aim, play.game)}" } else { missed }
 } else {
   wording.describe_aim(play.aim, play.game)
 }
