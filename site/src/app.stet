@@ -2,6 +2,7 @@
 import icons { Icon }
 import widgets/tooltips
 import ./commands
+import ./paint/scene { Scene }
 import ./play
 import ./rules/game { Game }
 import ./rules/hints
@@ -22,6 +23,9 @@ import ./views/panel { Heading, Tools, WordsBitten }
 // search, the hints and a level's check only try bites out, and give back no bitten game.
 claim never uses Game.bite except [Turn.bite, solver.shortest_route, hints.next_hint, Level.checked]
 claim never uses Turn.mark_shown except [Status]
+
+// A preview only counts as shown once the code that marks it has drawn the canvas.
+claim before Turn.mark_shown(_) { Scene.draw returned _ }
 
 view Page() {
   var is_choosing = false
