@@ -11,10 +11,10 @@ import ./rules/solver
 import ./rules/turn { Turn }
 import ./sound
 import ./views/backdrop { Backdrop }
-import ./views/board { Board }
+import ./views/board { Board, animate }
 import ./views/help { Help }
 import ./views/home { Home }
-import ./views/jaws { Jaws, Status }
+import ./views/jaws { Jaws }
 import ./views/level_picker { LevelPicker }
 import ./views/panel { Heading, Tools, WordsBitten }
 
@@ -22,7 +22,7 @@ import ./views/panel { Heading, Tools, WordsBitten }
 // shown, so these stop a handler from going around the turn, or from vouching for its own aim. The
 // search, the hints and a level's check only try bites out, and give back no bitten game.
 claim never uses Game.bite except [Turn.bite, solver.shortest_route, hints.next_hint, Level.checked]
-claim never uses Turn.mark_shown except [Status]
+claim never uses Turn.mark_shown except [animate]
 
 // A preview only counts as shown once the code that marks it has drawn the canvas.
 claim before Turn.mark_shown(_) { Scene.draw returned _ }

@@ -29,23 +29,11 @@ pub view Jaws() {
     <Compass/>
     <Spelling/>
     <Rack/>
-    <Status/>
+    <p role="status" class.ready={play.is_ready} class.stuck={play.is_stuck}>{@status}</p>
     <button class="primary big" disabled={not play.is_ready} on.click={play.take_bite()}>
       "Bite!"
     </button>
   </section>
-}
-
-// This says where the bite would land. Its task runs as it's drawn, which is after the handler that
-// aimed and before the next event, so it never holds up a quick typist.
-pub view Status() {
-  task mark_shown {
-    run while not play.is_shown
-
-    play.mark_shown()
-  }
-
-  <p role="status" class.ready={play.is_ready} class.stuck={play.is_stuck}>{@status}</p>
 }
 
 view Compass() {
