@@ -73,3 +73,11 @@ test "after a click on any button, Enter takes the bite that's ready or does not
     }
   }
 }
+
+test "holding the hint key takes one hint, and doesn't give the word away" {
+  tab = open_game()
+  tab.key_down("?")
+  tab.key_repeat("?")
+  tab.key_up("?")
+  expect tally(tab) == "Bites 0, Par 1, Hints 1" and spelled(tab) == ""
+}
