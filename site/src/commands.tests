@@ -81,3 +81,19 @@ test "holding the hint key takes one hint, and doesn't give the word away" {
   tab.key_up("?")
   expect tally(tab) == "Bites 0, Par 1, Hints 1" and spelled(tab) == ""
 }
+
+test "holding any key takes no more hints or bites than pressing it once" {
+  set_time_limit(5m)
+  tab = open_third_level()
+  for command in all {
+    get_ready(tab)
+    if command.id != :bite { tab.press("enter") }
+    keys = command.keys.split('+').list().map(key => if key == "mod" { "ctrl" } else { key })
+    for key in keys { tab.key_down(key) }
+    (hints, bites) = (tab.texts(css(".tally li", showing: "Hints")), tab.count(css(".bitten li")))
+    for _ in 0..3 { tab.key_repeat(keys[keys.size - 1]) }
+    for key in keys { tab.key_up(key) }
+    expect tab.texts(css(".tally li", showing: "Hints")) == hints
+    expect tab.count(css(".bitten li")) <= bites
+  }
+}
