@@ -39,7 +39,8 @@ pub fn press(event: KeyEvent) {
   note_tab(event)
   if event.key == "Enter" and is_enter_for_button() { return }
   if @listener.press(event, all) is some(chosen) {
-    run(chosen)
+    // Each hint costs stars, so each takes a press of its own.
+    if chosen != :hint or not event.repeat { run(chosen) }
   } else if letter_of(event) is some(letter) {
     play.type_letter(letter)
   } else {
