@@ -33,3 +33,31 @@ test "on a narrow phone, the sound switch is on the screen" {
   tab.resize(320, 568)
   expect is_in_sight(tab, "Sound", 320, 568)
 }
+
+// Scrolls from the top, until the lower of the status line and the button is clear of the edge.
+fn scroll_to_bite(tab: BrowserTab, height: Int) {
+  tab.scroll_by(css(".heading"), 0.0, -2000.0)
+  boxes = tab.bounding_boxes(css(".jaws > [role=status], .jaws > button"))
+  bottom = boxes.map(box => box.y + box.height).max() else panic("the controls are missing")
+  tab.scroll_by(css(".heading"), 0.0, max(bottom + 20.0 - F64(height), 0.0))
+}
+
+test "from 320 by 480 up, the board, the status line and Bite! can all be seen at once" {
+  set_time_limit(5m)
+  tab = open_ready_level()
+  sides = [320, 375, 480, 568, 667, 820, 1100]
+  for width in sides {
+    for height in sides.filter(side => max(side, width) >= 480) {
+      tab.resize(width, height)
+      expect not tab.overflows_horizontally(css("html, .jaws, .tools"))
+      scroll_to_bite(tab, height)
+      for target in [css("#board"), css(".jaws > [role=status]"), "Bite!"] {
+        expect is_in_sight(tab, target, width, height)
+      }
+
+      // Shrinking the board to nothing would fit too, but its letters couldn't be read.
+      board = tab.bounding_box(css("#board"))
+      expect min(board.width, board.height) >= 220.0
+    }
+  }
+}
