@@ -31,6 +31,7 @@
 .game > header {
   grid-area: header;
   display: flex;
+  flex-wrap: wrap;
   align-items: center;
   gap: 0.4rem;
   padding-bottom: 0.5rem;
@@ -217,9 +218,22 @@ dialog .shortcuts { min-width: 13.5rem; }
 .choice[aria-current="true"] { border-color: var(--amber); }
 .choice b { font: 700 1.25rem var(--font-heading); }
 
-/* On a phone, the panel's parts go above and below the board. */
+/* On a phone that's on its side, a narrower panel stays beside the board. */
 
-@media (max-width: 52rem) and (orientation: portrait), (max-width: 36rem) {
+@media (30rem <= width <= 52rem) and (orientation: landscape) {
+  .game { grid-template-columns: minmax(0, 1fr) min(17rem, 50%); gap: 0 0.5rem; padding: 0.5rem; }
+  h1 { font-size: 1.1rem; }
+  .panel { grid-template-columns: minmax(0, 1fr); padding: 0.75rem; }
+  .jaws { grid-template-columns: minmax(0, 1fr); gap: 0.4rem; }
+  .compass .eyebrow { display: none; }
+  .word { font-size: 1.15rem; }
+  .tile { flex: 0 1 auto; min-width: 0; }
+  .tools { flex-wrap: wrap; }
+}
+
+/* On one that's upright, the panel's parts go above and below the board. */
+
+@media (max-width: 52rem) and (orientation: portrait), (width < 30rem) {
   .game {
     display: flex;
     flex-direction: column;
@@ -238,7 +252,9 @@ dialog .shortcuts { min-width: 13.5rem; }
   .home { gap: 0.4rem; min-height: 9.2rem; border: 0; }
   .home h2, .home .stars { font-size: 1.5rem; }
   .tip { font-size: 0.85rem; line-height: 1.3; }
-  .stage { flex: 1 0 84vw; margin: 0 -0.6rem; }
+
+  /* The board leaves room for the controls under it, unless that would make it too small to read. */
+  .stage { flex: 1 0 min(84vw, max(16rem, 100dvh - 11rem)); margin: 0 -0.6rem; }
 
   .jaws { grid-template-columns: 1fr 1fr 5rem; gap: 0.4rem; padding: 0; border: 0; }
   .jaws [role="status"] { grid-area: 3 / 1 / 4 / 4; min-height: 2.6em; line-height: 1.3; }
@@ -249,4 +265,8 @@ dialog .shortcuts { min-width: 13.5rem; }
   .word { font-size: 1.15rem; letter-spacing: 0.1em; }
   .rack { grid-column: span 2; gap: 0.3rem; height: 3.2rem; }
   .tile { width: min(3rem, 12.5vw); height: 2.8rem; font-size: 1.5rem; }
+}
+
+@media (width < 22rem) {
+  h1 { font-size: 0.85rem; }
 }

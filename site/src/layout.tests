@@ -44,7 +44,11 @@ fn scroll_to_bite(tab: BrowserTab, height: Int) {
 
 test "from 320 by 480 up, the board, the status line and Bite! can all be seen at once" {
   set_time_limit(5m)
-  tab = open_ready_level()
+
+  // Five letters make the controls as wide as they get.
+  tab = open_level("Pick Your Bite")
+  tab.press("left")
+  spell(tab, "RANEE")
   sides = [320, 375, 480, 568, 667, 820, 1100]
   for width in sides {
     for height in sides.filter(side => max(side, width) >= 480) {
