@@ -2,6 +2,8 @@
 import icons { Icon }
 import widgets/tooltips
 import ./commands
+import ./levels/daily
+import ./levels/written { WrittenLevel }
 import ./paint/scene { Scene }
 import ./play
 import ./rules/game { Game }
@@ -23,6 +25,9 @@ import ./views/panel { Heading, Tools, WordsBitten }
 // search, the hints and a level's check only try bites out, and give back no bitten game.
 claim never uses Game.bite except [Turn.bite, solver.shortest_route, hints.next_hint, Level.checked]
 claim never uses Turn.mark_shown except [animate]
+
+// Nor can a handler move the ant by starting a new game on the same ground.
+claim never uses Game.start except [WrittenLevel.checked, daily.level_on]
 
 // A preview only counts as shown once the code that marks it has drawn the canvas.
 claim before Turn.mark_shown(_) { Scene.draw returned _ }

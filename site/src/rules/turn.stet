@@ -23,11 +23,28 @@ pub fn Turn.new(game: Game, facing: Direction) -> Turn {
 pub fn Turn.toggle(edit self, distance: Int) {
   claim identical(@game, old @game) and @shown == old @shown
 
+  // Only the square that was pressed is picked or put back, and the rest keep their order.
+  claim @aim.facing == old @aim.facing
+  claim @aim.picks.has(distance)
+    == (not old @aim.picks.has(distance) and 1 <= distance <= @game.letters_ahead(@aim.facing).size)
+  claim @aim.picks == old @aim.picks + [distance]
+    or @aim.picks == old @aim.picks.filter(pick => pick != distance)
+
   @aim.toggle(@game, distance)
 }
 
 pub fn Turn.add_letter(edit self, letter: u8) -> Bool {
   claim identical(@game, old @game) and @shown == old @shown
+
+  // The word grows by the letter that was typed, or stays as it was.
+  claim @aim.facing == old @aim.facing
+  claim if result {
+    @aim.picks.last() is some(pick)
+      and @aim.picks == old @aim.picks + [pick]
+      and @game.ground.letter_at(@game.ant.toward(@aim.facing, pick)) == letter
+  } else {
+    @aim.picks == old @aim.picks
+  }
 
   @aim.add_letter(@game, letter)
 }
