@@ -62,3 +62,14 @@ test "two ways to the same square are told apart by the holes that they leave" {
     """
   expect route_on(map, :whole_list) == "TO AS NO ANT"
 }
+
+// No small board is known on which two routes differ in just these ways, so they're set up by hand.
+test "positions are told apart by their seeds, and by whether the toads are awake" {
+  expect position_of(game_on("@ * ^")) != position_of(game_on("@ . ^"))
+
+  var bitten = game_on("T A C @ . . . ^ . . &")
+  bitten.bite(Bite { facing: :west, word: "CAT" })
+  fresh = game_on("_ _ _ . . . @ ^ . . &")
+  expect bitten.ground == fresh.ground and bitten.ant == fresh.ant
+  expect position_of(bitten) != position_of(fresh)
+}
