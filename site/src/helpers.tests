@@ -18,6 +18,13 @@ pub fn open_level(name: Str) -> BrowserTab {
   tab
 }
 
+// A hidden tab draws no frames, so the days pass at once. Tests start on 2027-03-01.
+pub fn pass_days(tab: BrowserTab, days: Int) {
+  tab.hide()
+  wait(24h * days)
+  tab.show()
+}
+
 pub fn spell(tab: BrowserTab, word: Str) {
   for letter in word.lower_ascii().chars { tab.press("{letter}") }
 }

@@ -1,5 +1,5 @@
 import test_tabs { css, wait }
-import ./helpers { bite, choose, open_game, open_level, spelled, status, tally }
+import ./helpers { bite, choose, open_game, open_level, pass_days, spelled, status, tally }
 import ./levels/campaign
 
 with test_tabs
@@ -23,6 +23,24 @@ test "a hint says how far to go back from a dead end" {
   bite(tab, "left", "ICE")
   tab.click("Hint")
   expect status(tab) == "There's no way home from here. Undo 1 bite."
+}
+
+test "a hint won't spell a rude word, and isn't counted then, but the player may bite it" {
+  tab = open_game()
+  pass_days(tab, 45)
+  choose(tab, "Trail of 2027-04-15")
+  bite(tab, "down", "IT")
+  tab.click("Hint")
+  expect status(tab) == "Face east, and look for a word of 4 letters."
+  for _ in 0..2 {
+    tab.click("Hint")
+    expect spelled(tab) == "" and tally(tab) == "Bites 1, Par 5, Seeds 0 of 2, Hints 1"
+    expect status(tab) == "Face east, and look for a word of 4 letters. I won't spell this one."
+  }
+
+  helpers.spell(tab, "TITS")
+  tab.press("enter")
+  expect tab.texts(css(".bitten li")) == ["IT", "TITS"]
 }
 
 test "hints cost stars even after a restart, and the best result is kept" {
