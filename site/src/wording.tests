@@ -1,5 +1,7 @@
 import ./rules/game { Bite }
+import ./rules/hints
 import ./rules/maps { read_map }
+import ./rules/words
 
 test "an ant that reaches the nest too soon is told why it isn't home" {
   var early = read_map("T A C @ . * ^") else panic("the map can't be read")
@@ -19,4 +21,24 @@ test "each hazard is named" {
   risky = read_map("T A @ {behind}") else panic("the map can't be read")
   expect describe_aim(Aim { facing: :west, picks: [1, 2] }, risky)
     == "A bite of 2 would land you {place}."
+}
+
+test "whichever listed word leads home, the hints name a polite spelling of it if there's one" {
+  rude = "ASS BUTT COCK COCKS CRAP DAMN FART ORGY PRICK SEX SEXY TIT TITS".words().list()
+  polite = Set.of(words.listed.filter(word => not rude.has(word)).map(word => word.bytes.sorted()))
+  for word in words.listed {
+    game = read_map("{word}@{".".repeat(word.size - 1)}^") else panic("the map can't be read")
+    nudge = describe_hint(hints.next_hint(game, game, none))
+    expect nudge == "Face west, and look for a word of {word.size} letters."
+
+    // The answer has to be polite whichever spelling the search came up with.
+    answer = hints.next_hint(game, game, :nudge(Bite { facing: :west, word }))
+    if polite.has(word.bytes.sorted()) {
+      :answer(bite) = answer else panic("a word that could be spelled wasn't")
+      expect not rude.has(bite.word) and game.after([bite])?.is_won() == true
+      expect describe_hint(answer) == "Face west, and bite {bite.word}."
+    } else {
+      expect describe_hint(answer) == "{nudge} I won't spell this one."
+    }
+  }
 }

@@ -13,6 +13,9 @@ pub const everyday: List<Word> = split(everyday_text)
 pub const listed: Set<Word> = Set.of(everyday + split(other_text))
 const everyday_set: Set<Word> = Set.of(everyday)
 
+// A player may bite these, but no hint spells them.
+const rude: List<Word> = split("ASS BUTT COCK COCKS CRAP DAMN FART ORGY PRICK SEX SEXY TIT TITS")
+
 // One word for each sorted run of letters. Everyday words are listed first, so they're preferred.
 const by_letters: Map<List<u8>, Text> = index_by_letters()
 
@@ -33,6 +36,7 @@ pub fn is_listed(word: Str) -> Bool {
 }
 
 pub fn is_everyday(word: Str) -> Bool { everyday_set.has(word) }
+pub fn is_rude(word: Str) -> Bool { rude.has(word) }
 
 // A listed word that uses just these letters, if there is one.
 pub fn unscramble(letters: [u8]) -> Text? { by_letters.get(letters.sorted()) }
