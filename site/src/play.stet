@@ -126,10 +126,10 @@ pub fn undo_bite() {
 pub fn take_hint() {
   if @is_won { return }
   next = hints.next_hint(@level.start, @game, @hint)
-  if @hint != next { @hints_taken += 1 }
+  if @hint != next and next is not :withheld(_) { @hints_taken += 1 }
   @hint = next
   match next {
-    :nudge(suggested) => set_turn(Turn(@game, suggested.facing))
+    :nudge(suggested) | :withheld(suggested) => set_turn(Turn(@game, suggested.facing))
     :answer(suggested) => {
       set_turn(Turn(@game, suggested.facing))
       for letter in suggested.word.bytes { type_letter(letter) }

@@ -39,6 +39,7 @@ pub fn describe_hint(hint: Hint) -> Text {
   match hint {
     :nudge(bite) => "Face {bite.facing.name}, and look for a word of {bite.word.size} letters."
     :answer(bite) => "Face {bite.facing.name}, and bite {bite.word}."
+    :withheld(bite) => "{describe_hint(:nudge(bite))} I won't spell this one."
     :go_back(bites) => "There's no way home from here. Undo {bites.with_noun("bite", "bites")}."
   }
 }

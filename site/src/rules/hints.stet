@@ -3,14 +3,19 @@ import ./game { Bite, Game }
 import ./solver
 import ./words
 
-// A nudge gives a bite's direction and length, and the answer gives its word.
-pub type Hint = nudge(Bite) | answer(Bite) | go_back(bites: Int)
+// A nudge gives a bite's direction and length, and the answer gives its word. That's withheld if
+// its letters spell nothing but rude words.
+pub type Hint = nudge(Bite) | answer(Bite) | withheld(Bite) | go_back(bites: Int)
 
 // `given` is the last hint for this same position.
 pub fn next_hint(start: Game, game: Game, given: Hint?) -> Hint {
   claim if result is :answer(bite) { not words.is_rude(bite.word) }
 
-  if given is some(:nudge(bite) | :answer(bite)) { return :answer(bite) }
+  if given is some(:nudge(bite) | :answer(bite) | :withheld(bite)) {
+    word = words.polite_spelling(bite.word) else return :withheld(bite)
+    return :answer(Bite { ..bite, word })
+  }
+
   if solver.suggest(game) is some(bite) {
     :nudge(bite)
   } else {

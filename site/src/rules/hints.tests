@@ -26,7 +26,10 @@ test "wherever a player wanders, a hint gives a best bite or the fewest bites to
       if model.fewest_bites(game) is some(left) {
         :nudge(bite) = hint else panic("there's a way home, and the hint doesn't give it")
         expect game.after([bite]) is some(next) and model.fewest_bites(next) == left - 1
-        expect next_hint(first, game, hint) == :answer(bite)
+
+        // These boards' letters spell only one rude word.
+        answer: Hint = if bite.word == "ASS" { :withheld(bite) } else { :answer(bite) }
+        expect next_hint(first, game, hint) == answer
         nudges += 1
       } else {
         astray += 1

@@ -41,6 +41,16 @@ pub fn is_rude(word: Str) -> Bool { rude.has(word) }
 // A listed word that uses just these letters, if there is one.
 pub fn unscramble(letters: [u8]) -> Text? { by_letters.get(letters.sorted()) }
 
+// The word itself unless it's rude, and then another of the same letters, if one isn't rude too.
+pub fn polite_spelling(word: Str) -> Text? {
+  if not is_rude(word) { return word }
+  for other in listed {
+    if not is_rude(other) and is_rearrangement(other, word) { return other }
+  }
+
+  none
+}
+
 // Whether the word uses each of the letters exactly once.
 pub fn is_rearrangement(word: [u8], letters: [u8]) -> Bool {
   claim result == is_permutation(word, letters)
