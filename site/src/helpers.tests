@@ -40,3 +40,4 @@ pub fn status(tab: BrowserTab) -> Text { tab.texts(css(".jaws [role=status]")).j
 pub fn spelled(tab: BrowserTab) -> Text { tab.texts(css(".word")).join("") }
 pub fn tally(tab: BrowserTab) -> Text { tab.texts(css(".tally li")).join(", ") }
 pub fn ant(tab: BrowserTab) -> Text { tab.name_of(css("#board")) }
+pub fn level_name(tab: BrowserTab) -> Text { tab.texts(css(".heading h2")).join("") }

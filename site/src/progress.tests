@@ -1,9 +1,7 @@
-import test_tabs { BrowserTab, css }
-import ./helpers { bite, choose, open_game, open_level, tally }
+import test_tabs { css }
+import ./helpers { bite, choose, level_name, open_game, open_level, tally }
 
 with test_tabs
-
-fn level_name(tab: BrowserTab) -> Text { tab.texts(css(".heading h2")).join("") }
 
 test "getting home earns stars, and a reload opens the first unfinished level" {
   tab = open_game()
