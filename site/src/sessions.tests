@@ -1,0 +1,131 @@
+// Plays at random in two tabs, and compares each with a plain account of what it should show.
+import random { Rng }
+import test_tabs { BrowserTab, css }
+import time { Date }
+import ./helpers { ant, choose, level_name, open_game, spell, spelled, tally }
+import ./levels/campaign
+import ./levels/daily
+import ./rules/game { Bite, Game }
+import ./rules/level { Level }
+import ./rules/solver
+import ./rules/words
+
+with test_tabs
+
+type Step = bite_well | bite_anyhow | undo | restart | reload | choose | switch_tab
+
+// What the player has done on a level.
+data Record { bites: List<Bite> = [] }
+
+data Seat { tab: BrowserTab, level: Level, record: Record = Record {} }
+
+fn Seat.game(self) -> Game {
+  @level.start.after(@record.bites) else panic("a bite was refused")
+}
+
+data Session {
+  seat: Seat,
+  other_seat: Seat,
+  records: Map<Text, Record> = Map(),
+  finished: Set<Text> = Set(),
+}
+
+fn Session.go_to(edit self, level: Level) {
+  @seat.level = level
+  @seat.record = @records.get(level.name) else Record {}
+}
+
+// The last tab to move on a level is the one that's remembered.
+fn Session.note_move(edit self) {
+  is_home = @seat.game().is_won()
+  @records[@seat.level.name] = if is_home { Record {} } else { @seat.record }
+  if is_home { @finished.add(@seat.level.name) }
+}
+
+// Bites the same letters as this bite does, but as any word that they spell.
+fn Session.bite_like(edit self, bite: Bite, edit rng: Rng) {
+  var spellings = List<Text>()
+  for listed in words.listed {
+    if listed.bytes.sorted() == bite.word.bytes.sorted() { spellings.push(listed) }
+  }
+
+  word = rng.choice(spellings) else panic("the word isn't listed")
+  @seat.tab.click("Face {bite.facing.name}")
+  @seat.tab.press("escape")
+  spell(@seat.tab, word)
+  @seat.tab.press("enter")
+  @seat.record.bites.push(Bite { ..bite, word })
+  @note_move()
+}
+
+// Returns false if the step can't be taken just now.
+fn Session.play(edit self, step: Step, levels: [Level], edit rng: Rng) -> Bool {
+  (tab, game) = (@seat.tab, @seat.game())
+  match step {
+    :bite_well => @bite_like(solver.suggest(game) else return false, edit rng)
+    :bite_anyhow => {
+      @bite_like(rng.choice(solver.safe_bites(game, :whole_list)) else return false, edit rng)
+    }
+    :undo => {
+      _ = @seat.record.bites.pop() else return false
+      tab.click("Undo")
+      @note_move()
+    }
+    :restart => {
+      if game.bites.is_empty() { return false }
+      tab.click("Restart")
+      @seat.record.bites.clear()
+      @note_move()
+    }
+    :reload => {
+      tab.reload()
+      next = campaign.levels.first_where(puzzle => not @finished.has(puzzle.name))
+      @go_to(if game.is_won() and next is some(puzzle) { puzzle.checked() } else { @seat.level })
+      expect spelled(tab) == ""
+    }
+    :choose => {
+      @go_to(levels[rng.below(levels.size)])
+      choose(tab, @seat.level.name)
+      expect spelled(tab) == ""
+    }
+    :switch_tab => @seat = replace(edit @other_seat, copy @seat)
+  }
+
+  true
+}
+
+fn Seat.check(self) {
+  game = @game()
+  expect level_name(@tab) == @level.name
+  expect @tab.texts(css(".bitten li")) == @record.bites.map(bite => bite.word)
+  expect ant(@tab).starts_with("The ant is in column {game.ant.x + 1}, row {game.ant.y + 1},")
+  seeds = @level.start.seeds.size
+  var figures = "Bites {game.bites.size}, Par {@level.par()}"
+  if seeds > 0 { figures.add(", Seeds {seeds - game.seeds.size} of {seeds}") }
+  expect tally(@tab) == figures
+}
+
+// The window is small and still, so that each step is quick to draw.
+fn take_seat(level: Level) -> Seat {
+  tab = open_game()
+  tab.resize(360, 700)
+  tab.set_reduced_motion(true)
+  Seat { tab, level }
+}
+
+test "whatever is done in two tabs, each level is as the player left it" {
+  set_time_limit(5m)
+  levels = campaign.levels[..4].map(puzzle => puzzle.checked())
+    + [daily.level_on(Date { year: 2027, month: 3, day: 1 })]
+  var rng = random.new(each(0..3)), taken = Set<Step>()
+  var session = Session { seat: take_seat(levels[0]), other_seat: take_seat(levels[0]) }
+  for _ in 0..120 {
+    step = Step.all[rng.below(Step.all.size)]
+    if not session.play(step, levels, edit rng) { continue }
+    taken.add(step)
+    session.seat.check()
+    session.other_seat.check()
+  }
+
+  expect taken.size == Step.all.size and session.finished.size > 0
+}
