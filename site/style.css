@@ -136,6 +136,8 @@ button.big:disabled { background: var(--rim); color: var(--cream); }
 .tools { display: flex; }
 .tools button { flex: 1; }
 
+.unsaved { color: #ff9a90; font-size: 0.85rem; text-align: center; }
+
 .bitten {
   display: flex;
   flex-wrap: wrap;

@@ -2,10 +2,13 @@
 import icons { Icon }
 import widgets/tooltips
 import ./commands
+import ./kept
 import ./levels/daily
 import ./levels/written { WrittenLevel }
 import ./paint/scene { Scene }
 import ./play
+import ./progress
+import ./rules/attempt
 import ./rules/game { Game }
 import ./rules/hints
 import ./rules/level { Level }
@@ -18,13 +21,26 @@ import ./views/help { Help }
 import ./views/home { Home }
 import ./views/jaws { Jaws }
 import ./views/level_picker { LevelPicker }
-import ./views/panel { Heading, Tools, WordsBitten }
+import ./views/panel { Heading, SaveWarning, Tools, WordsBitten }
 
 // A landing is previewed before it counts. A turn takes no bite but the one whose preview has been
 // shown, so these stop a handler from going around the turn, or from vouching for its own aim. The
-// search, the hints and a level's check only try bites out, and give back no bitten game.
-claim never uses Game.bite except [Turn.bite, solver.shortest_route, hints.next_hint, Level.checked]
+// search, the hints and a level's check only try bites out, and give back no bitten game. Undo and
+// coming back to a level only replay bites that have been taken.
+claim never uses Game.bite except [
+  Turn.bite,
+  solver.shortest_route,
+  hints.next_hint,
+  Level.checked,
+  attempt.undo,
+  attempt.resume,
+]
+
 claim never uses Turn.mark_shown except [animate]
+
+// The bites that a level is resumed with come from storage, which no handler can write by itself.
+claim never uses attempt.resume except [kept.attempt_on]
+claim never uses Storage.set except [kept.save, kept.set_last_open, progress.record, sound.toggle]
 
 // Nor can a handler move the ant by starting a new game on the same ground.
 claim never uses Game.start except [WrittenLevel.checked, daily.level_on]
@@ -65,6 +81,7 @@ view Page() {
         <Jaws/>
       }
       <Tools/>
+      <SaveWarning/>
       <WordsBitten/>
     </div>
     if @is_choosing { <LevelPicker on.close={@is_choosing = false}/> }

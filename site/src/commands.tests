@@ -1,5 +1,5 @@
 import test_tabs { BrowserTab, css }
-import ./helpers { open_game, spell, spelled, status, tally }
+import ./helpers { open_game, open_level, spell, spelled, status, tally }
 
 with test_tabs
 
@@ -20,17 +20,16 @@ test "Enter leaves a clicked word as it is, if it can't be bitten" {
 // Starts again with one bite taken and the next one ready, so that no button is disabled. The hints
 // spell both words, and leave the focus on the board.
 fn get_ready(tab: BrowserTab) {
-  tab.store(:local, "muted", none)
+  for key in ["muted", "attempt/Pick Your Bite"] { tab.store(:local, key, none) }
   tab.reload()
   for key in ["?", "?", "enter", "?", "?"] { tab.press(key) }
 }
 
 // The window is small, so that each step is quick to draw.
 fn open_third_level() -> BrowserTab {
-  tab = open_game()
+  tab = open_level("Pick Your Bite")
   tab.resize(360, 700)
   tab.set_reduced_motion(true)
-  tab.store(:local, "stars", `{"best":{"First Snap":3,"Round the Bend":3}}`)
   get_ready(tab)
   expect tab.count(css("button:disabled")) == 0
   tab

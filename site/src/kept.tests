@@ -1,6 +1,8 @@
 // Coming back to a level, after a reload or a visit to another.
-import test_tabs { css }
-import ./helpers { ant, bite, choose, level_name, open_level, spell, spelled, tally }
+import test_tabs { css, open_tab }
+import ./helpers {
+  ant, bite, choose, level_name, open_game, open_level, pass_days, spell, spelled, status, tally,
+}
 
 with test_tabs
 
@@ -25,4 +27,81 @@ test "a level keeps its bites while another is played, but not a word that was b
   choose(tab, "Packed Lunch")
   expect tally(tab) == "Bites 1, Par 3, Seeds 0 of 1" and spelled(tab) == ""
   expect ant(tab) == "The ant is in column 7, row 4, facing west."
+}
+
+test "coming back takes no bite, and shows no flight" {
+  tab = open_level("Packed Lunch")
+  for key in ["left", "h", "a", "m", "enter"] { tab.press(key) }
+  expect status(tab) == "Snap!"
+  for name in ["First Snap", "Packed Lunch"] { choose(tab, name) }
+  expect status(tab) == "Type or tap the letters ahead to spell a word."
+  expect tab.texts(css(".bitten li")) == ["HAM"] and tab.stored(:local, "stars") is none
+}
+
+test "a reload opens an earlier day's trail" {
+  tab = open_game()
+  pass_days(tab, 45)
+  choose(tab, "Trail of 2027-04-15")
+  bite(tab, "down", "IT")
+  bite(tab, "right", "TITS")
+  pass_days(tab, 1)
+  tab.reload()
+  expect level_name(tab) == "Trail of 2027-04-15" and tab.texts(css(".bitten li")) == ["IT", "TITS"]
+}
+
+test "a new tab opens the level that was last open, unless the ant got home there" {
+  first = open_level("Round the Bend")
+  expect level_name(open_game()) == "Round the Bend"
+  bite(first, "left", "FERN")
+  bite(first, "up", "OAK")
+  expect level_name(open_game()) == "First Snap"
+  first.click("Undo")
+  last = open_game()
+  expect level_name(last) == "Round the Bend" and tally(last) == "Bites 1, Par 2"
+}
+
+test "a kept bite that the rules refuse starts its level afresh, and costs no stars" {
+  tab = open_game()
+  bite(tab, "left", "ANT")
+  choose(tab, "Packed Lunch")
+  bite(tab, "left", "HAM")
+  text = tab.stored(:local, "attempt/Packed Lunch") else panic("nothing was kept")
+  tab.store(:local, "attempt/Packed Lunch", text.replace("west", "north"))
+  tab.reload()
+  expect level_name(tab) == "Packed Lunch" and tally(tab) == "Bites 0, Par 3, Seeds 0 of 1"
+  for (arrow, word) in [("left", "HAM"), ("up", "MUD"), ("right", "BONE")] {
+    bite(tab, arrow, word)
+  }
+
+  expect tab.is_visible("Home!")
+  tab.click("Levels")
+  expect tab.has_text(css(".total"), "6 of 60 stars")
+}
+
+test "what can't be read starts one level afresh, and leaves the others as they were" {
+  tab = open_level("Packed Lunch")
+  bite(tab, "left", "HAM")
+  tab.store(:local, "attempt/First Snap", `{"bites":[{"fac`)
+  for name in ["Nowhere", "Trail of 2027-02-30"] {
+    tab.store(:session, "last open", name)
+    tab.reload()
+    expect level_name(tab) == "First Snap" and tally(tab) == "Bites 0, Par 1"
+  }
+
+  choose(tab, "Packed Lunch")
+  expect tally(tab) == "Bites 1, Par 3, Seeds 0 of 1"
+}
+
+test "if the browser won't save, the player is told, and changing level still loses nothing" {
+  warning = "This browser won't save your place, so a reload would lose it."
+  tab = open_level("Packed Lunch")
+  tab.set_storage_full(true)
+  bite(tab, "left", "HAM")
+  for name in ["First Snap", "Packed Lunch"] { choose(tab, name) }
+  expect tab.is_visible(warning) and tally(tab) == "Bites 1, Par 3, Seeds 0 of 1"
+  tab.set_storage_full(false)
+  bite(tab, "up", "MUD")
+  expect not tab.is_visible(warning)
+  tab.reload()
+  expect tally(tab) == "Bites 2, Par 3, Seeds 1 of 1"
 }

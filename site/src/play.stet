@@ -1,9 +1,10 @@
 // The level that's being played, and everything that the player can do in it.
-import extra/undo
+import ./kept
 import ./levels/campaign
 import ./paint/flight { Flight }
 import ./progress
 import ./rules/aim { Aim }
+import ./rules/attempt { Attempt }
 import ./rules/game { Game }
 import ./rules/grid { Direction, Spot }
 import ./rules/hints { Hint }
@@ -13,8 +14,10 @@ import ./rules/solver
 import ./rules/turn { Turn }
 import ./sound
 
-pub var level = (progress.first_unfinished() else campaign.levels[0]).checked()
-var turn = first_turn(@level)
+pub var level =
+  kept.last_open() else (progress.first_unfinished() else campaign.levels[0]).checked()
+
+var turn = first_turn(kept.attempt_on(@level).game)
 
 // A letter that was just typed, but isn't among those ahead.
 pub var missed_letter: u8? = none
@@ -25,8 +28,6 @@ pub var flight: Flight? = none
 // What the player has been told about this position. Restarting doesn't take hints off the count.
 pub var hint: Hint? = none
 pub var hints_taken: Size = 0
-
-var history = undo.History<Game>.new()
 
 pub live game = @turn.game
 pub live aim = @turn.aim
@@ -43,7 +44,12 @@ pub live is_stuck = not @is_won and solver.safe_bites(@game, :whole_list).is_emp
 // A flight hides the preview, so none may be shown while a word is being spelled.
 tested claim @flight is none or @aim.picks.is_empty()
 
-fn first_turn(puzzle: Level) -> Turn { Turn(puzzle.start, Aim.opening(puzzle.start).facing) }
+task note_first_level { kept.set_last_open(@level.name) }
+
+// The ant faces the way that its last bite left it.
+fn first_turn(position: Game) -> Turn {
+  Turn(position, position.bites.last()?.facing else Aim.opening(position).facing)
+}
 
 // Every move ends here, which clears away whatever the last one left on the screen.
 fn set_turn(next: Turn) {
@@ -51,6 +57,18 @@ fn set_turn(next: Turn) {
   @turn = next
   @missed_letter = none
   @flight = none
+}
+
+// A bite, Undo and Restart end here.
+fn move_to(next: Turn) {
+  set_turn(next)
+  @hint = none
+  keep()
+}
+
+fn keep() {
+  kept.save(@level, Attempt { game: @game })
+  kept.set_last_open(if @is_won { none } else { @level.name })
 }
 
 pub fn mark_shown() { @turn.mark_shown() }
@@ -90,9 +108,7 @@ pub fn take_bite() {
   var next = copy @turn
   if not next.bite() { return }
   jump = Flight { before: @game, aim: @aim, landing: next.game.ant }
-  @history.record(@game)
-  set_turn(next)
-  @hint = none
+  move_to(next)
   if @is_won { progress.record(@level, @stars) }
   sound.snap(@is_won)
   if not prefers_stillness() { fly(jump) }
@@ -117,10 +133,7 @@ action fly(jump: Flight) {
 
 pub fn undo_bite() {
   facing = @game.bites.last()?.facing else return
-  var earlier = copy @game
-  @history.undo(edit earlier)
-  set_turn(Turn(earlier, facing))
-  @hint = none
+  move_to(Turn(attempt.undo(@level, @game), facing))
 }
 
 pub fn take_hint() {
@@ -138,14 +151,13 @@ pub fn take_hint() {
   }
 }
 
+// This isn't a move, so it saves no attempt over one that another tab is making.
 pub fn open(puzzle: Level) {
+  if puzzle.name != @level.name or @is_won { @hints_taken = 0 }
   @level = puzzle
-  @hints_taken = 0
-  restart()
+  set_turn(first_turn(kept.attempt_on(puzzle).game))
+  @hint = none
+  kept.set_last_open(puzzle.name)
 }
 
-pub fn restart() {
-  set_turn(first_turn(@level))
-  @history.clear()
-  @hint = none
-}
+pub fn restart() { move_to(first_turn(@level.start)) }

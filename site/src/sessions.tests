@@ -88,7 +88,11 @@ fn Session.play(edit self, step: Step, levels: [Level], edit rng: Rng) -> Bool {
       choose(tab, @seat.level.name)
       expect spelled(tab) == ""
     }
-    :switch_tab => @seat = replace(edit @other_seat, copy @seat)
+    :switch_tab => {
+      tab.hide()
+      @seat = replace(edit @other_seat, copy @seat)
+      @seat.tab.show()
+    }
   }
 
   true
@@ -108,7 +112,7 @@ fn Seat.check(self) {
 // The window is small and still, so that each step is quick to draw.
 fn take_seat(level: Level) -> Seat {
   tab = open_game()
-  tab.resize(360, 700)
+  tab.resize(320, 480)
   tab.set_reduced_motion(true)
   Seat { tab, level }
 }
@@ -119,6 +123,7 @@ test "whatever is done in two tabs, each level is as the player left it" {
     + [daily.level_on(Date { year: 2027, month: 3, day: 1 })]
   var rng = random.new(each(0..3)), taken = Set<Step>()
   var session = Session { seat: take_seat(levels[0]), other_seat: take_seat(levels[0]) }
+  session.other_seat.tab.hide()
   for _ in 0..120 {
     step = Step.all[rng.below(Step.all.size)]
     if not session.play(step, levels, edit rng) { continue }

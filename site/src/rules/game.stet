@@ -1,9 +1,11 @@
 // The rules of a bite. Nothing but `Game.bite` can move the ant or damage the ground under it.
+import json { Json }
 import ./grid { Direction, Spot }
 import ./ground { Ground }
 import ./words
 
 pub data Bite { facing: Direction, word: Text }
+pub Bite is Json
 
 // What makes a square unsafe to land on.
 pub type Hazard = edge | hole | puddle | spider | toad

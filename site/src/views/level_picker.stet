@@ -13,8 +13,7 @@ pub view LevelPicker(on.close) {
   var today = locale.local_date(Clock.now())
 
   fn choose(puzzle: Level) {
-    // Choosing the level that's under way goes back to it, so no bites are lost.
-    if puzzle.name != play.level.name or play.is_won { play.open(puzzle) }
+    play.open(puzzle)
     on.close()
   }
 

@@ -1,5 +1,6 @@
 // What stands beside the board: the level's heading, its tally and its tools.
 import icons { Icon }
+import ../kept
 import ../levels/campaign
 import ../play
 
@@ -36,6 +37,14 @@ pub view Tools() {
       <Icon name={icons.lightbulb}/>"Hint"
     </button>
   </div>
+}
+
+pub view SaveWarning() {
+  if kept.has_unsaved {
+    <p class="unsaved" role="alert">
+      "This browser won't save your place, so a reload would lose it."
+    </p>
+  }
 }
 
 pub view WordsBitten() {

@@ -1,0 +1,37 @@
+// A try at a level, and the text that it's kept as. That has the bites and not where they led, so
+// whatever it says, the ant only gets anywhere by the rules.
+import json { Json }
+import ./game { Bite, Game }
+import ./level { Level }
+
+pub data Attempt { game: Game }
+
+data Kept { bites: List<Bite> = [] }
+Kept is Json { is_saved = true }
+
+// An attempt that has got home is over, so there's nothing to come back to.
+pub fn Attempt.is_under_way(self) -> Bool { not @game.is_won() and not @game.bites.is_empty() }
+
+// Returns none if there's nothing to keep.
+pub fn Attempt.kept_text(self) -> Text? {
+  if @is_under_way() { json.encode(Kept { bites: @game.bites }) } else { none }
+}
+
+// Starts afresh unless the text can be read, and its bites can be played and stop short of home.
+pub fn resume(level: Level, text: Str?) -> Attempt {
+  if text is some(written)
+      and json.try_decode<Kept>(written) is some(kept)
+      and level.start.after(kept.bites) is some(game)
+      and not game.is_won() {
+    return Attempt { game }
+  }
+
+  Attempt { game: level.start }
+}
+
+// The game as it was before its last bite.
+pub fn undo(level: Level, game: Game) -> Game {
+  require not game.bites.is_empty()
+
+  level.start.after(game.bites[..game.bites.size - 1]) else panic("a game's own bites were refused")
+}
