@@ -205,7 +205,7 @@ dialog .shortcuts { min-width: 13.5rem; }
 
 .choice {
   display: grid;
-  justify-content: center;
+  place-content: start center;
   gap: 0.2rem;
   padding: 0.55rem 0.25rem;
   border: 2px solid transparent;
@@ -218,6 +218,7 @@ dialog .shortcuts { min-width: 13.5rem; }
 
 .choice:hover { background: #3b3820; }
 .choice[aria-current="true"] { border-color: var(--amber); }
+.choice .under-way { color: var(--leaf); font-size: 0.75rem; }
 .choice b { font: 700 1.25rem var(--font-heading); }
 
 /* On a phone that's on its side, a narrower panel stays beside the board. */

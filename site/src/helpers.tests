@@ -41,3 +41,11 @@ pub fn spelled(tab: BrowserTab) -> Text { tab.texts(css(".word")).join("") }
 pub fn tally(tab: BrowserTab) -> Text { tab.texts(css(".tally li")).join(", ") }
 pub fn ant(tab: BrowserTab) -> Text { tab.name_of(css("#board")) }
 pub fn level_name(tab: BrowserTab) -> Text { tab.texts(css(".heading h2")).join("") }
+
+// The names that the level list marks.
+pub fn marked(tab: BrowserTab) -> List<Text> {
+  tab.click("Levels")
+  names = tab.texts(css(".choice:has(.under-way) .name"))
+  tab.click("Close")
+  names
+}

@@ -27,6 +27,21 @@ pub fn save(puzzle: Level, latest: Attempt) {
   }
 }
 
+// The names of the levels that have something to come back to.
+pub fn under_way() -> List<Text> {
+  var names = Set.of(@unsaved.keys())
+  for key in Storage.keys(:local) {
+    if key.strip_prefix(attempt_prefix) is some(name) { names.add(name) }
+  }
+
+  var found = List<Text>()
+  for name in names {
+    if level_named(name) is some(puzzle) and attempt_on(puzzle).is_under_way() { found.push(name) }
+  }
+
+  found
+}
+
 // A tab remembers its own level, and a new tab takes the one that was last open in any.
 pub fn last_open() -> Level? {
   level_named(try (Storage.get(:session, last_open_key) else Storage.get(:local, last_open_key)))

@@ -1,7 +1,8 @@
 // Coming back to a level, after a reload or a visit to another.
 import test_tabs { css, open_tab }
 import ./helpers {
-  ant, bite, choose, level_name, open_game, open_level, pass_days, spell, spelled, status, tally,
+  ant, bite, choose, level_name, open_game, open_level, pass_days, spell, spelled, status, marked,
+  tally,
 }
 
 with test_tabs
@@ -24,6 +25,7 @@ test "a level keeps its bites while another is played, but not a word that was b
   spell(tab, "RI")
   choose(tab, "First Snap")
   bite(tab, "left", "ANT")
+  expect marked(tab) == ["Packed Lunch"]
   choose(tab, "Packed Lunch")
   expect tally(tab) == "Bites 1, Par 3, Seeds 0 of 1" and spelled(tab) == ""
   expect ant(tab) == "The ant is in column 7, row 4, facing west."
@@ -49,6 +51,23 @@ test "a reload opens an earlier day's trail" {
   expect level_name(tab) == "Trail of 2027-04-15" and tab.texts(css(".bitten li")) == ["IT", "TITS"]
 }
 
+test "an earlier day's trail is in the level list for as long as it's under way" {
+  tab = open_game()
+  pass_days(tab, 45)
+  choose(tab, "Trail of 2027-04-15")
+  bite(tab, "down", "IT")
+  choose(tab, "First Snap")
+  pass_days(tab, 2)
+  tab.click("Levels")
+  expect tab.texts(css(".choice", showing: "Trail"))
+    == ["Trail of 2027-04-17", "Trail of 2027-04-15 Under way"]
+  tab.click(css(".choice", showing: "Trail of 2027-04-15"))
+  expect tab.texts(css(".bitten li")) == ["IT"]
+  tab.click("Restart")
+  tab.click("Levels")
+  expect tab.texts(css(".choice", showing: "Trail")) == ["Trail of 2027-04-17"]
+}
+
 test "a new tab opens the level that was last open, unless the ant got home there" {
   first = open_level("Round the Bend")
   expect level_name(open_game()) == "Round the Bend"
@@ -69,6 +88,7 @@ test "a kept bite that the rules refuse starts its level afresh, and costs no st
   tab.store(:local, "attempt/Packed Lunch", text.replace("west", "north"))
   tab.reload()
   expect level_name(tab) == "Packed Lunch" and tally(tab) == "Bites 0, Par 3, Seeds 0 of 1"
+  expect marked(tab).is_empty()
   for (arrow, word) in [("left", "HAM"), ("up", "MUD"), ("right", "BONE")] {
     bite(tab, arrow, word)
   }
@@ -99,6 +119,7 @@ test "if the browser won't save, the player is told, and changing level still lo
   bite(tab, "left", "HAM")
   for name in ["First Snap", "Packed Lunch"] { choose(tab, name) }
   expect tab.is_visible(warning) and tally(tab) == "Bites 1, Par 3, Seeds 0 of 1"
+  expect marked(tab) == ["Packed Lunch"]
   tab.set_storage_full(false)
   bite(tab, "up", "MUD")
   expect not tab.is_visible(warning)

@@ -2,7 +2,7 @@
 import random { Rng }
 import test_tabs { BrowserTab, css }
 import time { Date }
-import ./helpers { ant, choose, level_name, open_game, spell, spelled, tally }
+import ./helpers { ant, level_name, open_game, spell, spelled, tally }
 import ./levels/campaign
 import ./levels/daily
 import ./rules/game { Bite, Game }
@@ -85,7 +85,12 @@ fn Session.play(edit self, step: Step, levels: [Level], edit rng: Rng) -> Bool {
     }
     :choose => {
       @go_to(levels[rng.below(levels.size)])
-      choose(tab, @seat.level.name)
+      tab.click("Levels")
+      begun = levels
+        .map(level => level.name)
+        .filter(name => (@records.get(name) else Record {}) != Record {})
+      expect tab.texts(css(".choice:has(.under-way) .name")) == begun
+      tab.click(css(".choice", showing: @seat.level.name))
       expect spelled(tab) == ""
     }
     :switch_tab => {

@@ -14,7 +14,8 @@ pub const listed: Set<Word> = Set.of(everyday + split(other_text))
 const everyday_set: Set<Word> = Set.of(everyday)
 
 // A player may bite these, but no hint spells them.
-const rude: List<Word> = split("ASS BUTT COCK COCKS CRAP DAMN FART ORGY PRICK SEX SEXY TIT TITS")
+const rude: Set<Word> =
+  Set.of(split("ASS BUTT COCK COCKS CRAP DAMN FART ORGY PRICK SEX SEXY TIT TITS"))
 
 // One word for each sorted run of letters. Everyday words are listed first, so they're preferred.
 const by_letters: Map<List<u8>, Text> = index_by_letters()

@@ -2,6 +2,7 @@
 import icons { Icon }
 import locale
 import widgets/dialog
+import ../kept
 import ../levels/campaign
 import ../levels/daily
 import ../play
@@ -11,6 +12,15 @@ import ./stars { StarRow }
 
 pub view LevelPicker(on.close) {
   var today = locale.local_date(Clock.now())
+  var under_way = kept.under_way()
+
+  // Another day's trail is listed for as long as it's under way. The latest comes first.
+  live other_days = @under_way
+    .filter_map(name => daily.day_of(name))
+    .filter(day => day != @today)
+    .sorted()
+    .reversed()
+  live days = if @today is some(day) { [day] + @other_days } else { @other_days }
 
   fn choose(puzzle: Level) {
     play.open(puzzle)
@@ -32,22 +42,32 @@ pub view LevelPicker(on.close) {
           <Choice
             name={puzzle.name}
             number={campaign.number_of(puzzle.name)}
+            is_under_way={@under_way.has(puzzle.name)}
             on.choose={choose(puzzle.checked())}
           />
         }
       </div>
     }
-    if @today is some(day) {
-      <h3 class="eyebrow">"New every day"</h3>
-      <Choice name={daily.name_on(day)} number={none} on.choose={choose(daily.level_on(day))}/>
-    }
+    <h3 class="eyebrow">"New every day"</h3>
+    <div class="choices">
+      for day in @days key day {
+        name = daily.name_on(day)
+        <Choice
+          name={name}
+          number={none}
+          is_under_way={@under_way.has(name)}
+          on.choose={choose(daily.level_on(day))}
+        />
+      }
+    </div>
   </dialog.Dialog>
 }
 
-view Choice(name: Str, number: Int?, on.choose) {
+view Choice(name: Str, number: Int?, is_under_way: Bool, on.choose) {
   <button class="plain choice" aria-current={name == play.level.name} on.click={on.choose()}>
     if number is some(shown) { <b>"{shown}"</b> }
     <span class="name">{name}</span>
     <StarRow earned={progress.stars(name)}/>
+    if is_under_way { <span class="under-way">"Under way"</span> }
   </button>
 }
