@@ -43,6 +43,56 @@ test "a hint won't spell a rude word, and isn't counted then, but the player may
   expect tab.texts(css(".bitten li")) == ["IT", "TITS"]
 }
 
+test "a hint that's asked for again after Undo is free" {
+  tab = open_level("Pick Your Bite")
+  for key in ["?", "?", "enter", "ctrl+z", "?"] { tab.press(key) }
+  expect status(tab) == "Face east, and look for a word of 3 letters." and spelled(tab) == ""
+  tab.click("Hint")
+  expect tally(tab) == "Bites 0, Par 3, Hints 2" and spelled(tab) == "LAP"
+}
+
+test "a hint is free again after another word of the same direction and length" {
+  tab = open_level("Pick Your Bite")
+  bite(tab, "right", "LAP")
+  tab.click("Hint")
+  expect tally(tab) == "Bites 1, Par 3, Hints 1"
+  tab.click("Undo")
+  bite(tab, "right", "PAL")
+  tab.click("Hint")
+  expect tally(tab) == "Bites 1, Par 3, Hints 1"
+  tab.click("Hint")
+  expect tally(tab) == "Bites 1, Par 3, Hints 2" and spelled(tab) == "ASH"
+}
+
+test "hints outlast Restart and a reload, until the ant gets home" {
+  tab = open_level("Pick Your Bite")
+  for key in ["?", "?", "enter", "ctrl+z", "?", "?", "enter"] { tab.press(key) }
+  tab.click("Restart")
+  tab.reload()
+  for (figures, stars) in [("Bites 0, Par 3, Hints 2", 2), ("Bites 0, Par 3", 3)] {
+    expect tally(tab) == figures
+    for (arrow, word) in [("right", "LAP"), ("down", "ASH"), ("left", "STEM")] {
+      bite(tab, arrow, word)
+    }
+
+    expect tab.count(css(".home .earned")) == stars
+    tab.click("Restart")
+  }
+}
+
+test "six hints earn one star even after a reload, and Undo from home still has them" {
+  tab = open_level("Pick Your Bite")
+  for key in ["?", "?", "enter", "?", "?", "enter", "?", "?"] { tab.press(key) }
+  tab.reload()
+  expect tally(tab) == "Bites 2, Par 3, Hints 6" and spelled(tab) == ""
+  bite(tab, "left", "STEM")
+  expect tab.count(css(".home .earned")) == 1
+  tab.click("Undo")
+  expect tally(tab) == "Bites 2, Par 3, Hints 6"
+  tab.reload()
+  expect tally(tab) == "Bites 2, Par 3, Hints 6"
+}
+
 test "hints cost stars even after a restart, and the best result is kept" {
   tab = open_game()
   for (hint_count, earned, best) in [(1, 2, 2), (0, 3, 3), (2, 2, 3)] {
