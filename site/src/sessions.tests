@@ -12,12 +12,26 @@ import ./rules/words
 
 with test_tabs
 
-type Step = bite_well | bite_anyhow | undo | restart | reload | choose | switch_tab
+type Step =
+  | bite_well
+  | bite_anyhow
+  | hint
+  | two_hints
+  | undo
+  | restart
+  | reload
+  | choose
+  | switch_tab
 
-// What the player has done on a level.
-data Record { bites: List<Bite> = [] }
+// What the player has done on a level. A hint reads like "east 3, south 3: word".
+data Record { bites: List<Bite> = [], hints: List<Text> = [] }
 
-data Seat { tab: BrowserTab, level: Level, record: Record = Record {} }
+data Seat {
+  tab: BrowserTab,
+  level: Level,
+  record: Record = Record {},
+  has_asked_here: Bool = false,
+}
 
 fn Seat.game(self) -> Game {
   @level.start.after(@record.bites) else panic("a bite was refused")
@@ -32,11 +46,13 @@ data Session {
 
 fn Session.go_to(edit self, level: Level) {
   @seat.level = level
+  @seat.has_asked_here = false
   @seat.record = @records.get(level.name) else Record {}
 }
 
 // The last tab to move on a level is the one that's remembered.
-fn Session.note_move(edit self) {
+fn Session.note_move(edit self, is_hint: Bool = false) {
+  @seat.has_asked_here = is_hint
   is_home = @seat.game().is_won()
   @records[@seat.level.name] = if is_home { Record {} } else { @seat.record }
   if is_home { @finished.add(@seat.level.name) }
@@ -58,6 +74,22 @@ fn Session.bite_like(edit self, bite: Bite, edit rng: Rng) {
   @note_move()
 }
 
+fn Session.ask(edit self) {
+  @seat.tab.click("Hint")
+  best = solver.suggest(@seat.game())
+  kind = if best is none { "undo" } else if @seat.has_asked_here { "word" } else { "direction" }
+  if kind == "word" {
+    expect spelled(@seat.tab) == best?.word
+  } else {
+    expect spelled(@seat.tab) == ""
+  }
+
+  position = @seat.record.bites.map(bite => "{bite.facing.name} {bite.word.size}").join(", ")
+  hint = "{position}: {kind}"
+  if not @seat.record.hints.has(hint) { @seat.record.hints.push(hint) }
+  @note_move(is_hint: true)
+}
+
 // Returns false if the step can't be taken just now.
 fn Session.play(edit self, step: Step, levels: [Level], edit rng: Rng) -> Bool {
   (tab, game) = (@seat.tab, @seat.game())
@@ -65,6 +97,11 @@ fn Session.play(edit self, step: Step, levels: [Level], edit rng: Rng) -> Bool {
     :bite_well => @bite_like(solver.suggest(game) else return false, edit rng)
     :bite_anyhow => {
       @bite_like(rng.choice(solver.safe_bites(game, :whole_list)) else return false, edit rng)
+    }
+    :hint | :two_hints => {
+      if game.is_won() { return false }
+      @ask()
+      if step == :two_hints { @ask() }
     }
     :undo => {
       _ = @seat.record.bites.pop() else return false
@@ -75,6 +112,7 @@ fn Session.play(edit self, step: Step, levels: [Level], edit rng: Rng) -> Bool {
       if game.bites.is_empty() { return false }
       tab.click("Restart")
       @seat.record.bites.clear()
+      if game.is_won() { @seat.record.hints.clear() }
       @note_move()
     }
     :reload => {
@@ -111,7 +149,11 @@ fn Seat.check(self) {
   seeds = @level.start.seeds.size
   var figures = "Bites {game.bites.size}, Par {@level.par()}"
   if seeds > 0 { figures.add(", Seeds {seeds - game.seeds.size} of {seeds}") }
+  hints = @record.hints.size
+  if hints > 0 { figures.add(", Hints {hints}") }
   expect tally(@tab) == figures
+  stars = if not game.is_won() { 0 } else if hints == 0 { 3 } else if hints <= 3 { 2 } else { 1 }
+  expect @tab.count(css(".home .earned")) == stars
 }
 
 // The window is small and still, so that each step is quick to draw.
@@ -122,7 +164,7 @@ fn take_seat(level: Level) -> Seat {
   Seat { tab, level }
 }
 
-test "whatever is done in two tabs, each level is as the player left it" {
+test "whatever is done in two tabs, each level is as the player left it, with each hint counted once" {
   set_time_limit(5m)
   levels = campaign.levels[..4].map(puzzle => puzzle.checked())
     + [daily.level_on(Date { year: 2027, month: 3, day: 1 })]
