@@ -131,6 +131,7 @@ test "keys don't reach the game while the help is open" {
   spell(tab, "NA")
   tab.click("Help")
   expect tab.is_visible("Put a letter back")
+    and tab.has_text(css("dialog"), "repeated hint is free")
   tab.press("t")
   tab.press("escape")
   expect not tab.is_visible("Put a letter back") and spelled(tab) == "NA"

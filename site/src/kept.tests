@@ -1,5 +1,5 @@
 // Coming back to a level, after a reload or a visit to another.
-import test_tabs { css, open_tab }
+import test_tabs { css }
 import ./helpers {
   ant, bite, choose, level_name, open_game, open_level, pass_days, spell, spelled, status, marked,
   tally,
@@ -125,4 +125,19 @@ test "if the browser won't save, the player is told, and changing level still lo
   expect not tab.is_visible(warning)
   tab.reload()
   expect tally(tab) == "Bites 2, Par 3, Seeds 1 of 1"
+}
+
+test "two tabs keep their own levels' hints, and on one level the last to move is kept" {
+  (first, second) = (open_level("Packed Lunch"), open_level("Pick Your Bite"))
+  for tab in [first, second, second] { tab.click("Hint") }
+  for tab in [first, second] { tab.reload() }
+  expect tally(first) == "Bites 0, Par 3, Seeds 0 of 1, Hints 1"
+  expect tally(second) == "Bites 0, Par 3, Hints 2"
+  expect marked(first) == ["Pick Your Bite", "Packed Lunch"]
+
+  choose(first, "Pick Your Bite")
+  bite(first, "right", "PAL")
+  bite(second, "right", "LAP")
+  first.reload()
+  expect first.texts(css(".bitten li")) == ["LAP"] and tally(first) == "Bites 1, Par 3, Hints 2"
 }

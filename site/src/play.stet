@@ -11,6 +11,7 @@ import ./rules/hints { Hint }
 import ./rules/level { Level }
 import ./rules/score
 import ./rules/solver
+import ./rules/tally { Tally }
 import ./rules/turn { Turn }
 import ./sound
 
@@ -18,6 +19,7 @@ pub var level =
   kept.last_open() else (progress.first_unfinished() else campaign.levels[0]).checked()
 
 var turn = first_turn(kept.attempt_on(@level).game)
+var hint_tally = kept.attempt_on(@level).hints
 
 // A letter that was just typed, but isn't among those ahead.
 pub var missed_letter: u8? = none
@@ -25,15 +27,15 @@ pub var missed_letter: u8? = none
 // The last bite, for as long as it's being shown.
 pub var flight: Flight? = none
 
-// What the player has been told about this position. Restarting doesn't take hints off the count.
+// What the player has been told about this position.
 pub var hint: Hint? = none
-pub var hints_taken: Size = 0
 
 pub live game = @turn.game
 pub live aim = @turn.aim
 pub live is_shown = @turn.is_shown()
 pub live is_won = @game.is_won()
 pub live is_home = @is_won and @flight is none
+pub live hints_taken = @hint_tally.size()
 pub live stars = score.stars_for(@hints_taken)
 pub live letters = @game.letters_ahead(@aim.facing)
 pub live word = @aim.word(@game)
@@ -67,7 +69,7 @@ fn move_to(next: Turn) {
 }
 
 fn keep() {
-  kept.save(@level, Attempt { game: @game })
+  kept.save(@level, Attempt { game: @game, hints: @hint_tally })
   kept.set_last_open(if @is_won { none } else { @level.name })
 }
 
@@ -139,8 +141,9 @@ pub fn undo_bite() {
 pub fn take_hint() {
   if @is_won { return }
   next = hints.next_hint(@level.start, @game, @hint)
-  if @hint != next and next is not :withheld(_) { @hints_taken += 1 }
   @hint = next
+  @hint_tally.note(@game.bites, next)
+  keep()
   match next {
     :nudge(suggested) | :withheld(suggested) => set_turn(Turn(@game, suggested.facing))
     :answer(suggested) => {
@@ -153,11 +156,15 @@ pub fn take_hint() {
 
 // This isn't a move, so it saves no attempt over one that another tab is making.
 pub fn open(puzzle: Level) {
-  if puzzle.name != @level.name or @is_won { @hints_taken = 0 }
+  resumed = kept.attempt_on(puzzle)
   @level = puzzle
-  set_turn(first_turn(kept.attempt_on(puzzle).game))
+  set_turn(first_turn(resumed.game))
+  @hint_tally = resumed.hints
   @hint = none
   kept.set_last_open(puzzle.name)
 }
 
-pub fn restart() { move_to(first_turn(@level.start)) }
+pub fn restart() {
+  if @is_won { @hint_tally = Tally() }
+  move_to(first_turn(@level.start))
+}

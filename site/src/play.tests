@@ -1,5 +1,7 @@
 import test_tabs { css, wait }
-import ./helpers { bite, choose, open_game, open_level, pass_days, spelled, status, tally }
+import ./helpers {
+  bite, choose, level_name, open_game, open_level, pass_days, spelled, status, tally,
+}
 import ./levels/campaign
 
 with test_tabs
@@ -41,6 +43,10 @@ test "a hint won't spell a rude word, and isn't counted then, but the player may
   helpers.spell(tab, "TITS")
   tab.press("enter")
   expect tab.texts(css(".bitten li")) == ["IT", "TITS"]
+  pass_days(tab, 1)
+  tab.reload()
+  expect level_name(tab) == "Trail of 2027-04-15" and tally(tab).starts_with("Bites 2,")
+  expect tally(tab).ends_with("Hints 1")
 }
 
 test "a hint that's asked for again after Undo is free" {
@@ -93,13 +99,13 @@ test "six hints earn one star even after a reload, and Undo from home still has 
   expect tally(tab) == "Bites 2, Par 3, Hints 6"
 }
 
-test "hints cost stars even after a restart, and the best result is kept" {
+test "hints cost stars even after Undo from home, and the best result is kept" {
   tab = open_game()
   for (hint_count, earned, best) in [(1, 2, 2), (0, 3, 3), (2, 2, 3)] {
     for _ in 0..hint_count { tab.click("Hint") }
     tab.press("escape")
     bite(tab, "left", "ANT")
-    tab.click("Restart")
+    tab.click("Undo")
     bite(tab, "left", "ANT")
     expect tab.count(css(".home .earned")) == earned
     tab.click("Levels")

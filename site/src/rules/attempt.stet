@@ -3,18 +3,21 @@
 import json { Json }
 import ./game { Bite, Game }
 import ./level { Level }
+import ./tally { Tally }
 
-pub data Attempt { game: Game }
+pub data Attempt { game: Game, hints: Tally }
 
-data Kept { bites: List<Bite> = [] }
+data Kept { bites: List<Bite>, hints: Tally }
 Kept is Json { is_saved = true }
 
 // An attempt that has got home is over, so there's nothing to come back to.
-pub fn Attempt.is_under_way(self) -> Bool { not @game.is_won() and not @game.bites.is_empty() }
+pub fn Attempt.is_under_way(self) -> Bool {
+  not @game.is_won() and (@game.bites.size > 0 or @hints.size() > 0)
+}
 
 // Returns none if there's nothing to keep.
 pub fn Attempt.kept_text(self) -> Text? {
-  if @is_under_way() { json.encode(Kept { bites: @game.bites }) } else { none }
+  if @is_under_way() { json.encode(Kept { bites: @game.bites, hints: @hints }) } else { none }
 }
 
 // Starts afresh unless the text can be read, and its bites can be played and stop short of home.
@@ -23,10 +26,10 @@ pub fn resume(level: Level, text: Str?) -> Attempt {
       and json.try_decode<Kept>(written) is some(kept)
       and level.start.after(kept.bites) is some(game)
       and not game.is_won() {
-    return Attempt { game }
+    return Attempt { game, hints: kept.hints }
   }
 
-  Attempt { game: level.start }
+  Attempt { game: level.start, hints: Tally() }
 }
 
 // The game as it was before its last bite.

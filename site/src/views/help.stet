@@ -21,7 +21,8 @@ pub view Help(on.close) {
     </div>
     <p class="tip">
       "Every level has a way home in everyday words, and par is the fewest bites that it takes. "
-      "You earn three stars with no hints, two with up to three, and one with more. Undo is free."
+      "You earn three stars with no hints, two with up to three, and one with more. "
+      "A repeated hint is free, and so is Undo."
     </p>
   </dialog.Dialog>
 }
