@@ -22,6 +22,10 @@ pub fn Attempt.kept_text(self) -> Text? {
 
 // Starts afresh unless the text can be read, and its bites can be played and stop short of home.
 pub fn resume(level: Level, text: Str?) -> Attempt {
+  // Whatever the text says, the game is one that its own bites lead to.
+  claim result.game == level.start
+    or level.start.after(result.game.bites[level.start.bites.size..]) == result.game
+
   if text is some(written)
       and json.try_decode<Kept>(written) is some(kept)
       and level.start.after(kept.bites) is some(game)
@@ -32,9 +36,26 @@ pub fn resume(level: Level, text: Str?) -> Attempt {
   Attempt { game: level.start, hints: Tally() }
 }
 
+// A level comes back just as the player's own bites left it, and with every hint. Once the ant is
+// home, it begins with neither.
+pub proof fn comes_back(level: Level, route: [Bite], left: Attempt) {
+  require level.start.bites.is_empty(), level.start.after(route) == left.game
+
+  spec back = resume(level, left.kept_text())
+  claim if not left.game.is_won() { back == left }
+  claim if left.game.is_won() { back.game == level.start and back.hints.size() == 0 }
+}
+
 // The game as it was before its last bite.
 pub fn undo(level: Level, game: Game) -> Game {
   require not game.bites.is_empty()
 
   level.start.after(game.bites[..game.bites.size - 1]) else panic("a game's own bites were refused")
+}
+
+// Undo gives back just the game that the last bite was taken in.
+pub proof fn undoes(level: Level, route: [Bite], before: Game, bite: Bite, after: Game) {
+  require level.start.bites.is_empty(), level.start.after(route) == before
+  require before.after([bite]) == after
+  claim undo(level, after) == before
 }

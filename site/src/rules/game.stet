@@ -258,6 +258,16 @@ pub fn Game.after(self, route: [Bite]) -> Game? {
   next.after(route[1..])
 }
 
+// Taking bites one at a time, as a player does, comes to the same as replaying them all.
+pub proof fn replays(start: Game, route: [Bite], reached: Game, bite: Bite, longer: [Bite]) {
+  require identical(start.after(route), some(reached)), longer == route + [bite]
+  claim identical(start.after(longer), reached.after([bite]))
+
+  if route.first() is some(first) and start.after_bite(first) is some(next) {
+    replays(next, route[1..], reached, bite, longer[1..])
+  }
+}
+
 // Whatever is bitten, the ant never comes down beside a spider, or where a waking toad can reach.
 pub proof fn is_never_eaten(game: Game, bite: Bite, predator: Spot) {
   require game.refusal(bite) is none
