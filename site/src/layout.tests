@@ -65,3 +65,21 @@ test "from 320 by 480 up, the board, the status line and Bite! can all be seen a
     }
   }
 }
+
+// The panel scrolls by itself, so what's in the window could still be cut off by its edge.
+fn shows_whole_bite(tab: BrowserTab, width: Int, height: Int) -> Bool {
+  controls = css(".tile, .jaws > [role=status], .jaws > button")
+  panel = tab.bounding_box(css(".panel"))
+  is_in_sight(tab, css("#board"), width, height)
+    and is_in_sight(tab, controls, width, height)
+    and tab.bounding_boxes(controls)
+      .all(box => box.y >= panel.y and box.y + box.height <= panel.y + panel.height)
+}
+
+test "on a phone that's on its side, the board, letters, status line and Bite! need no scrolling" {
+  tab = open_ready_level()
+  for (width, height) in [(800, 390), (667, 375)] {
+    tab.resize(width, height)
+    expect tab.count(css(".tile")) == 4 and shows_whole_bite(tab, width, height)
+  }
+}
