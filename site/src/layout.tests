@@ -1,5 +1,6 @@
 import test_tabs { BrowserTab, css }
-import ./helpers { open_level, spell }
+import ./helpers { bite, choose, open_game, open_level, pass_days, spell, status }
+import ./levels/campaign
 
 with test_tabs
 
@@ -81,5 +82,54 @@ test "on a phone that's on its side, the board, letters, status line and Bite! n
   for (width, height) in [(800, 390), (667, 375)] {
     tab.resize(width, height)
     expect tab.count(css(".tile")) == 4 and shows_whole_bite(tab, width, height)
+  }
+}
+
+// These include the sizes on both sides of each change of layout.
+fn expect_fit_sideways(tab: BrowserTab) {
+  for width in [667, 832, 833, 932, 1920] {
+    for height in [375, 430, 544, 545, 666, 704, 705, 831].filter(side => side < width) {
+      tab.resize(width, height)
+      expect shows_whole_bite(tab, width, height)
+      expect not tab.overflows_horizontally(css("html, .panel, .jaws"))
+    }
+  }
+}
+
+test "in any sideways window from 667 by 375 up, the longest messages need no scrolling" {
+  set_time_limit(5m)
+
+  // This has the longest tip, and a hint makes the tally longer.
+  tab = open_level("Pick Your Bite")
+  tab.click("Hint")
+  spell(tab, "LAPX")
+  expect status(tab) == "There's no X left in the letters ahead. LAP will throw you 3 squares west."
+  expect_fit_sideways(tab)
+
+  tab.press("left")
+  spell(tab, "RANEE")
+  expect tab.count(css(".tile")) == 5
+  expect_fit_sideways(tab)
+
+  // This has the longest name, and the longest hint.
+  pass_days(tab, 45)
+  choose(tab, "Trail of 2027-04-15")
+  bite(tab, "down", "IT")
+  for _ in 0..2 { tab.press("?") }
+  expect status(tab).ends_with("I won't spell this one.")
+  expect_fit_sideways(tab)
+}
+
+test "every level opens with no need to scroll, even if the last one was scrolled" {
+  set_time_limit(5m)
+  (width, height) = each((667, 375), (832, 705))
+  tab = open_game()
+  tab.resize(width, height)
+  for puzzle in campaign.levels.reversed() {
+    choose(tab, puzzle.name)
+    expect shows_whole_bite(tab, width, height)
+    tab.press("?")
+    expect shows_whole_bite(tab, width, height)
+    tab.scroll_by(css(".jaws"), 0.0, 2000.0)
   }
 }
