@@ -234,7 +234,43 @@ dialog .shortcuts { min-width: 13.5rem; }
   .tools { flex-wrap: wrap; }
 }
 
-/* On one that's upright, the panel's parts go above and below the board. */
+/* A short window has no room for the tip above the controls, so it goes below the tools. */
+
+@media (width >= 30rem) and (height <= 44rem) and (orientation: landscape) {
+  .panel { gap: 0.4rem; }
+  .heading { display: contents; }
+  .heading .tip { order: 1; }
+  .bitten { order: 2; }
+}
+
+/* In a very short one, the controls shrink too, and Bite! goes beside the word. */
+
+@media (width >= 30rem) and (height <= 37rem) and (orientation: landscape) {
+  .game { padding-block: 0.4rem; }
+  .game > header { padding-bottom: 0.3rem; }
+  h1 { font-size: 1.1rem; }
+  .panel { gap: 0.2rem; padding: 0.5rem 0.75rem; }
+  .heading .eyebrow { order: 1; }
+  .heading h2 { font-size: 1.05rem; }
+  .tally { gap: 0 0.6rem; font-size: 0.8rem; }
+  .tally b { font-size: 0.85rem; }
+
+  .jaws { grid-template-columns: minmax(0, 1fr) 5rem; gap: 0.35rem; padding-top: 0.4rem; }
+  .compass, .rack, .jaws [role="status"] { grid-column: 1 / -1; }
+  .jaws [role="status"] { min-height: 2.5em; font-size: 0.85rem; line-height: 1.25; }
+  .jaws > button.big { grid-area: 2 / 2; height: 2.75rem; }
+  .compass button { height: 2.25rem; }
+  .spelling { height: 2.75rem; padding: 0 0 0 0.4rem; }
+  .word { font-size: 1.15rem; letter-spacing: 0.1em; }
+  .rack { height: 2.85rem; }
+  .tile { width: 2.8rem; height: 2.6rem; font-size: 1.5rem; }
+  .tools button { padding-inline: 0.25rem; font-size: 0.85rem; }
+
+  .home { gap: 0.4rem; min-height: 12rem; }
+  .home h2, .home .stars { font-size: 1.5rem; }
+}
+
+/* On a phone that's upright, the panel's parts go above and below the board. */
 
 @media (max-width: 52rem) and (orientation: portrait), (width < 30rem) {
   .game {

@@ -73,7 +73,8 @@ view Page() {
       <SoundSwitch/>
     </header>
     <Board/>
-    <div class="panel">
+    // The key scrolls the panel back to its controls for each level.
+    <div class="panel" key={play.level.name}>
       <Heading/>
       if play.is_home {
         <Home on.browse={@is_choosing = true}/>

@@ -1,5 +1,5 @@
-import test_tabs { BrowserTab, css }
-import ./helpers { bite, choose, open_game, open_level, pass_days, spell, status }
+import test_tabs { BrowserTab, css, open_blank_tab }
+import ./helpers { bite, choose, open_level, pass_days, spell, status }
 import ./levels/campaign
 
 with test_tabs
@@ -37,10 +37,10 @@ test "on a narrow phone, the sound switch is on the screen" {
 
 // Scrolls from the top, until the lower of the status line and the button is clear of the edge.
 fn scroll_to_bite(tab: BrowserTab, height: Int) {
-  tab.scroll_by(css(".heading"), 0.0, -2000.0)
+  tab.scroll_by(css(".heading h2"), 0.0, -2000.0)
   boxes = tab.bounding_boxes(css(".jaws > [role=status], .jaws > button"))
   bottom = boxes.map(box => box.y + box.height).max() else panic("the controls are missing")
-  tab.scroll_by(css(".heading"), 0.0, max(bottom + 20.0 - F64(height), 0.0))
+  tab.scroll_by(css(".heading h2"), 0.0, max(bottom + 20.0 - F64(height), 0.0))
 }
 
 test "from 320 by 480 up, the board, the status line and Bite! can all be seen at once" {
@@ -85,10 +85,19 @@ test "on a phone that's on its side, the board, letters, status line and Bite! n
   }
 }
 
+// A touch screen's buttons and text are larger, so it's the tighter fit.
+fn open_touch_screen() -> BrowserTab {
+  tab = open_blank_tab()
+  tab.add_touch_screen()
+  tab.visit("/")
+  tab.set_frame_rate(4)
+  tab
+}
+
 // These include the sizes on both sides of each change of layout.
 fn expect_fit_sideways(tab: BrowserTab) {
   for width in [667, 832, 833, 932, 1920] {
-    for height in [375, 430, 544, 545, 666, 704, 705, 831].filter(side => side < width) {
+    for height in [375, 430, 592, 593, 666, 704, 705, 831].filter(side => side < width) {
       tab.resize(width, height)
       expect shows_whole_bite(tab, width, height)
       expect not tab.overflows_horizontally(css("html, .panel, .jaws"))
@@ -100,7 +109,8 @@ test "in any sideways window from 667 by 375 up, the longest messages need no sc
   set_time_limit(5m)
 
   // This has the longest tip, and a hint makes the tally longer.
-  tab = open_level("Pick Your Bite")
+  tab = open_touch_screen()
+  choose(tab, "Pick Your Bite")
   tab.click("Hint")
   spell(tab, "LAPX")
   expect status(tab) == "There's no X left in the letters ahead. LAP will throw you 3 squares west."
@@ -122,8 +132,8 @@ test "in any sideways window from 667 by 375 up, the longest messages need no sc
 
 test "every level opens with no need to scroll, even if the last one was scrolled" {
   set_time_limit(5m)
-  (width, height) = each((667, 375), (832, 705))
-  tab = open_game()
+  (width, height) = each((667, 375), (667, 593), (833, 593), (832, 705))
+  tab = open_touch_screen()
   tab.resize(width, height)
   for puzzle in campaign.levels.reversed() {
     choose(tab, puzzle.name)
