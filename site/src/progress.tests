@@ -28,7 +28,7 @@ test "two tabs each keep the stars that they earn" {
   expect first.is_visible("6 of 60 stars") and level_name(first) == "First Snap"
 }
 
-test "choosing the level that's under way keeps its bites, and another starts afresh" {
+test "choosing the level that's under way keeps its bites, and Undo on another doesn't reach them" {
   tab = open_level("Packed Lunch")
   bite(tab, "left", "HAM")
   expect tally(tab) == "Bites 1, Par 3, Seeds 0 of 1"
