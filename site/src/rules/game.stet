@@ -65,11 +65,16 @@ pub fn Game.hazard_at(self, spot: Spot) -> Hazard? {
     == (@ground.at(spot) is some(:letter(_) | :moss | :nest)
       and not any predator: Spot { catches(self, predator, spot) })
 
-  square = @ground.at(spot) else return :edge
+  hazard_on(@ground, spot, @are_toads_awake())
+}
+
+// The same for ground that has no game on it, such as a draft.
+pub fn hazard_on(floor: Ground, spot: Spot, are_toads_awake: Bool) -> Hazard? {
+  square = floor.at(spot) else return :edge
   if square == :hole { return :hole }
   if square == :puddle { return :puddle }
-  if square == :spider or @ground.is_webbed(spot) { return :spider }
-  if square == :toad or (@are_toads_awake() and @ground.is_in_tongue_reach(spot)) { return :toad }
+  if square == :spider or floor.is_webbed(spot) { return :spider }
+  if square == :toad or (are_toads_awake and floor.is_in_tongue_reach(spot)) { return :toad }
   none
 }
 

@@ -63,3 +63,11 @@ fn game_in(symbols: [u8]) -> Game {
   read_map(symbols.chunks(9).map(row => row.utf8_lossy()).join("\n"))
     else panic("the map can't be read")
 }
+
+// The largest board, as a chessboard of O and N. They only spell words of two and four letters, so
+// the one odd bite is ONE, and there are a great many ways to wander without it.
+pub fn chessboard() -> Text {
+  var rows = List.filled_by(11, y => List.filled_by(13, x => "ON"[(x + y) % 2]))
+  for (column, symbol) in [(4, 'E'), (7, '@'), (10, '^')] { rows[5][column - 1] = u8(symbol) }
+  rows.map(row => row.utf8_lossy()).join("\n")
+}

@@ -73,3 +73,10 @@ test "positions are told apart by their seeds, and by whether the toads are awak
   expect bitten.ground == fresh.ground and bitten.ant == fresh.ant
   expect position_of(bitten) != position_of(fresh)
 }
+
+test "a board that's full of words is ruled out at once, if none of them can reach the nest" {
+  var game = game_on(model.chessboard())
+  expect suggest(game)?.word.size == 3
+  game.bite(Bite { facing: :west, word: "NEON" })
+  expect shortest_route(game, :whole_list) is none
+}
