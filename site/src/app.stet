@@ -45,6 +45,9 @@ claim never uses Storage.set except [kept.save, kept.set_last_open, progress.rec
 // Nor can a handler move the ant by starting a new game on the same ground.
 claim never uses Game.start except [WrittenLevel.checked, daily.level_on]
 
+// The one search that never gives up is kept from the boards that players draw.
+claim never uses solver.shortest_route except [daily.level_on]
+
 // A preview only counts as shown once the code that marks it has drawn the canvas.
 claim before Turn.mark_shown(_) { Scene.draw returned _ }
 

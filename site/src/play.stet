@@ -150,7 +150,7 @@ pub fn take_hint() {
       set_turn(Turn(@game, suggested.facing))
       for letter in suggested.word.bytes { type_letter(letter) }
     }
-    :go_back(_) => clear_word()
+    :go_back(_) | :unsure => clear_word()
   }
 }
 

@@ -76,7 +76,7 @@ fn Session.bite_like(edit self, bite: Bite, edit rng: Rng) {
 
 fn Session.ask(edit self) {
   @seat.tab.click("Hint")
-  best = solver.suggest(@seat.game())
+  best = solver.best_bite(@seat.game())
   kind = if best is none { "undo" } else if @seat.has_asked_here { "word" } else { "direction" }
   if kind == "word" {
     expect spelled(@seat.tab) == best?.word
@@ -94,7 +94,7 @@ fn Session.ask(edit self) {
 fn Session.play(edit self, step: Step, levels: [Level], edit rng: Rng) -> Bool {
   (tab, game) = (@seat.tab, @seat.game())
   match step {
-    :bite_well => @bite_like(solver.suggest(game) else return false, edit rng)
+    :bite_well => @bite_like(solver.best_bite(game) else return false, edit rng)
     :bite_anyhow => {
       @bite_like(rng.choice(solver.safe_bites(game, :whole_list)) else return false, edit rng)
     }

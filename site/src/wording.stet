@@ -41,6 +41,7 @@ pub fn describe_hint(hint: Hint) -> Text {
     :answer(bite) => "Face {bite.facing.name}, and bite {bite.word}."
     :withheld(bite) => "{describe_hint(:nudge(bite))} I won't spell this one."
     :go_back(bites) => "There's no way home from here. Undo {bites.with_noun("bite", "bites")}."
+    :unsure => "I can't tell, with so many ways to try. No hint is counted."
   }
 }
 

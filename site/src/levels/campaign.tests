@@ -19,7 +19,7 @@ test "par is the fewest bites that a plain search can win in" {
 test "following the hints gets home in par, in everyday words" {
   puzzle = levels[each(0..20)].checked()
   var game = copy puzzle.start
-  while solver.suggest(game) is some(bite) {
+  while solver.best_bite(game) is some(bite) {
     expect words.is_everyday(bite.word)
     game.bite(bite)
   }

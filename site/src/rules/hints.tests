@@ -1,6 +1,7 @@
 import random
 import ./maps { read_map }
 import ./model
+import ../levels/campaign
 
 // The way home is CARTS and then TOE. Biting TO instead, and then UP, flies past the nest.
 const start = read_map("S T R A C @ . E O T U P . ^ .") else panic("the map can't be read")
@@ -42,4 +43,51 @@ test "wherever a player wanders, a hint gives a best bite or the fewest bites to
   }
 
   expect nudges > 100 and long_retreats > 20
+}
+
+test "a hint that runs out of effort is unsure, and is never wrong instead" {
+  var unsure = 0, sure = 0
+  for variety in 0..100 {
+    first = model.crowded_game(variety)
+    if model.fewest_bites(first) is none { continue }
+    for game in model.next_games(first).flat_map(model.next_games) {
+      expected = next_hint(first, game, none)
+      for left in [0, 505, 1005] {
+        hint = next_hint(first, game, none, allowed: Effort { left })
+        if hint == :unsure { unsure += 1 } else { sure += 1 }
+        if hint is :nudge(bite) {
+          next = game.after([bite]) else panic("the hint is refused")
+          expect model.fewest_bites(next) is some(rest) and model.fewest_bites(game) == rest + 1
+        } else {
+          expect hint == :unsure or hint == expected
+        }
+      }
+    }
+  }
+
+  expect unsure > 100 and sure > 100
+}
+
+test "on the slowest board, a hint and the check for a shorter way both give up" {
+  game = read_map(model.thicket) else panic("the map can't be read")
+  expect next_hint(game, game, none) == :unsure and next_hint(game, game, :unsure) == :unsure
+  expect shortcut(game, 21) == :unsure
+}
+
+test "a shorter way is found just when a plain search finds one" {
+  for variety in 0..200 {
+    game = model.crowded_game(variety)
+    fewest = model.fewest_bites(game) else continue
+    expect shortcut(game, fewest) == :impossible
+    expect shortcut(game, fewest + 1) == :found(fewest) and shortcut(game, 70) == :found(fewest)
+  }
+}
+
+test "wherever a player gets to on a numbered level, the hint is sure" {
+  first = campaign.levels[each(0..20)].checked().start
+  var games: List<Game> = [first]
+  while games.pop() is some(game) {
+    expect game.is_won() or next_hint(first, game, none) != :unsure
+    games.append(model.next_games(game))
+  }
 }

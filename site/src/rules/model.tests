@@ -71,3 +71,23 @@ pub fn chessboard() -> Text {
   for (column, symbol) in [(4, 'E'), (7, '@'), (10, '^')] { rows[5][column - 1] = u8(symbol) }
   rows.map(row => row.utf8_lossy()).join("\n")
 }
+
+// This was bred to be as slow to search as a board can be. No route is shorter than the one below.
+pub const thicket = """
+  A H A H A T S M S H A ^ M
+  H H H A A A S A H A H A S
+  A H A A * H A H A H A A M
+  S A H T H A H A H * H A T
+  A H A H A H * T A H A H A
+  T A H A H A @ * H A H A T
+  A H A H A H A H A H A H A
+  H S T A H A H A H A H A T
+  A H A M A H A H A H A H A
+  M A H A H A H A H A H S S
+  A S A M A M A H A S A T T
+  """
+
+pub const thicket_route = """
+  west AHA, south AH, north AH, east AH, north HAT, east AHA, east AH, south AH, south AT, south AH,
+  west AH, east AH, north AH, west AH, west AH, west AH, north AH, west HAH, south HAST, south AH
+  """

@@ -57,23 +57,50 @@ fn is_better(lead: Lead, other: Lead) -> Bool {
   if lead.least == other.least { lead.choices < other.choices } else { lead.least < other.least }
 }
 
-// The fewest bites that win from here, or none if no bites do. The search always ends, since each
-// bite uses up letters.
-pub fn shortest_route(start: Game, vocabulary: Vocabulary) -> List<Bite>? {
+// How much more work a search may do, counted in the bites that it tries.
+pub data Effort { left: Int }
+pub data GaveUp {}
+
+// This takes about a third of a second on a laptop, which leaves room for a slow phone.
+pub const patience = Effort { left: 100_000 }
+
+// Making the largest chart takes about as long as trying this many bites.
+const chart_cost = 500
+
+fn Effort.spend(edit self, amount: Int) {
+  if amount > @left { fail GaveUp {} }
+  @left -= amount
+}
+
+// The fewest bites that win from here, or none if it takes more than `limit` or no bites do.
+pub fn search(
+  start: Game,
+  vocabulary: Vocabulary,
+  edit effort: Effort,
+  limit: Int = Int.max_value(),
+) -> List<Bite>? {
+  effort.spend(chart_cost)
   ways = Chart(start, vocabulary)
   var leads = Heap<Lead>(), seen = Set<Position>()
   leads.push(try lead_to(position_of(start), [], ways), is_better)
-  while leads.pop(is_better) is some(lead) {
+  while leads.pop(is_better) is some(lead) and lead.least <= limit {
     if lead.least == lead.choices.size { return route_of(lead.choices, start, ways) }
     if seen.has(lead.position) { continue }
     seen.add(lead.position)
     for choice, move in ways.moves[lead.position.stop()] {
       next = lead.position.after(move) else continue
+      effort.spend(1)
       leads.push(lead_to(next, concat([lead.choices, [u8(choice)]]), ways) else continue, is_better)
     }
   }
 
   none
+}
+
+// Searches for as long as it takes, so it's not for a board that a player drew.
+pub fn shortest_route(start: Game, vocabulary: Vocabulary) -> List<Bite>? {
+  var effort = Effort { left: Int.max_value() }
+  search(start, vocabulary, edit effort) catch _ { panic("a search ran for years") }
 }
 
 // Returns none if the chart shows that there's no way on.
@@ -86,7 +113,7 @@ fn route_of(choices: [u8], start: Game, ways: Chart) -> List<Bite> {
   var game = copy start
   for choice in choices {
     stop = stop_of(square_of(game.ground, game.ant), game.are_toads_awake())
-    game = game.after([ways.moves[stop][choice].bite]) else panic("a charted bite was refused")
+    game.bite(ways.moves[stop][choice].bite) catch _ { panic("a charted bite was refused") }
   }
 
   if not game.is_won() { panic("a charted route doesn't get home") }
@@ -94,11 +121,10 @@ fn route_of(choices: [u8], start: Game, ways: Chart) -> List<Bite> {
 }
 
 // The next bite of a shortest way home. It only turns to rare words where they save a bite.
-pub fn suggest(game: Game) -> Bite? {
-  shortest = try shortest_route(game, :whole_list)
-  if shortest_route(game, :everyday) is some(plain) and plain.size == shortest.size {
-    return plain.first()
-  }
+pub fn suggest(game: Game, edit effort: Effort) -> Bite? {
+  shortest = try search(game, :whole_list, edit effort)
 
-  shortest.first()
+  // A rare word is better than no hint.
+  plain = search(game, :everyday, edit effort, limit: shortest.size) catch _ { none }
+  (plain else shortest).first()
 }

@@ -3,6 +3,12 @@ import ./model
 
 fn game_on(map: Str) -> Game { read_map(map) else panic("the map can't be read") }
 
+// Fails if the search gives up.
+pub fn best_bite(game: Game) -> Bite? {
+  var effort = patience
+  suggest(game, edit effort)
+}
+
 fn route_on(map: Str, vocabulary: Vocabulary) -> Text? {
   route = try shortest_route(game_on(map), vocabulary)
   route.map(bite => bite.word).join(" ")
@@ -23,12 +29,12 @@ test "a route can bite letters that it has flown over" {
 
 test "there's no route if a seed can't be reached" {
   expect route_on("T A C @ O N . * ^", :whole_list) is none
-  expect suggest(game_on("T A C @ O N . * ^")) is none
+  expect best_bite(game_on("T A C @ O N . * ^")) is none
 }
 
 test "a rare word is suggested where no other will do" {
   expect route_on("K U A @ . . ^", :everyday) is none
-  expect suggest(game_on("K U A @ . . ^")) == Bite { facing: :west, word: "AUK" }
+  expect best_bite(game_on("K U A @ . . ^")) == Bite { facing: :west, word: "AUK" }
 }
 
 test "the search agrees with a plain one, on boards with and without a way home" {
@@ -76,7 +82,7 @@ test "positions are told apart by their seeds, and by whether the toads are awak
 
 test "a board that's full of words is ruled out at once, if none of them can reach the nest" {
   var game = game_on(model.chessboard())
-  expect suggest(game)?.word.size == 3
+  expect best_bite(game)?.word.size == 3
   game.bite(Bite { facing: :west, word: "NEON" })
   expect shortest_route(game, :whole_list) is none
 }

@@ -19,19 +19,21 @@ pub fn Tally.new() -> Tally { Tally {} }
 
 pub fn Tally.size(self) -> Size { @charges.size }
 
-// A withheld answer tells the player nothing new, so it's of no kind.
+// A withheld answer tells the player nothing new, and nor does an unsure hint, so they're of no
+// kind.
 table kind_of(hint: Hint) -> Kind? {
   :nudge(_)    => :nudge
   :answer(_)   => :answer
   :go_back(_)  => :go_back
   :withheld(_) => none
+  :unsure      => none
 }
 
 // Notes a hint that was given after these bites.
 pub fn Tally.note(edit self, bites: [Bite], hint: Hint) {
-  claim @size()
-    == old @size() + (if hint is :withheld(_) or (old self).covers(bites, hint) { 0 } else { 1 })
-  claim hint is :withheld(_) or @covers(bites, hint)
+  spec is_free = hint is :withheld(_) | :unsure
+  claim @size() == old @size() + (if is_free or (old self).covers(bites, hint) { 0 } else { 1 })
+  claim is_free or @covers(bites, hint)
 
   // Nothing else is paid for by this, and nothing that was paid for is forgotten.
   claim every other_bites: List<Bite> {

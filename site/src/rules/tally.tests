@@ -8,6 +8,7 @@ test "a hint counts once for each position and kind" {
     ([], :answer(cat), 2),
     ([], :nudge(cat), 2),
     ([cat], :withheld(oak), 2),
+    ([cat], :unsure, 2),
     ([cat], :nudge(oak), 3),
     ([act], :nudge(oak), 3),
     ([at], :nudge(oak), 4),
