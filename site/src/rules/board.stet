@@ -262,3 +262,17 @@ pub proof fn reads_back(board: Board) {
 
   codec.base64_round_trip(board.bytes(), codec.base64_url_safe)
 }
+
+// No two boards have the same bytes.
+pub proof fn spells_one(bytes: [u8], one: Board, other: Board) {
+  require spells(bytes, one), spells(bytes, other)
+  claim one == other
+
+  prove every y in 0..one.height() { one.rows[y] == other.rows[y] } by {
+    prove every x in 0..one.width() { one.rows[y][x] == other.rows[y][x] } by {
+      spec i = y * one.width() + x
+      prove i / one.width() == y and i % one.width() == x and i < bytes.size - 2
+      prove bytes[2 + i] == one.rows[y][x].symbol() and bytes[2 + i] == other.rows[y][x].symbol()
+    }
+  }
+}

@@ -4,6 +4,8 @@ import ./grid { Spot }
 import ./words
 
 pub type Level {
+  // Stars, bites and hints are kept under this. It's the name, unless a player made the level.
+  pub readonly id: Text,
   pub readonly name: Text,
   pub readonly tip: Text,
   pub readonly start: Game,
@@ -16,12 +18,13 @@ fn wins(start: Game, route: [Bite]) -> Bool {
 }
 
 // Plays the route through, and returns none unless it gets the ant home with every seed.
-pub fn Level.checked(name: Str, tip: Str, start: Game, route: [Bite]) -> Level? {
+pub fn Level.checked(name: Str, tip: Str, start: Game, route: [Bite], id: Str? = none) -> Level? {
   claim (result is not none) == (start.after(route) is some(finish) and finish.is_won())
   claim if result is some(made) { identical(made.start, start) and made.route == route }
+  claim if result is some(made) { made.name == name and made.id == (id else name) }
 
   if not wins(start, route) { return none }
-  Level { name, tip, start, route }
+  Level { id: id else name, name, tip, start, route }
 }
 
 pub fn Level.par(self) -> Int { @route.size }

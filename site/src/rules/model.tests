@@ -41,13 +41,13 @@ pub fn fewest_bites(start: Game, limit: Int = 99) -> Int? {
 
 // These letters spell so many words that routes often meet, having left different holes. The seed
 // and the nest go where a random walk landed, which spoils that walk if it bit their letters.
-pub fn crowded_game(variety: Int) -> Game {
+pub fn crowded_map(variety: Int) -> Text {
   var rng = random.new(variety)
   filler = "AAAEEOOTTNNSH"
   var symbols = List.filled_by(81, _ => filler[rng.below(filler.size)])
   symbols[rng.below(81)] = '&'
   symbols[40] = '@'
-  var walk: List<Game> = [game_in(symbols)]
+  var walk: List<Game> = [game_on(map_in(symbols))]
   while walk.size < 7 and rng.choice(next_games(walk[walk.size - 1])) is some(next) {
     walk.push(next)
   }
@@ -56,13 +56,13 @@ pub fn crowded_game(variety: Int) -> Game {
   symbols[9 * seed.y + seed.x] = '*'
   symbols[9 * nest.y + nest.x] = '^'
   symbols[40] = '@'
-  game_in(symbols)
+  map_in(symbols)
 }
 
-fn game_in(symbols: [u8]) -> Game {
-  read_map(symbols.chunks(9).map(row => row.utf8_lossy()).join("\n"))
-    else panic("the map can't be read")
-}
+pub fn crowded_game(variety: Int) -> Game { game_on(crowded_map(variety)) }
+
+fn map_in(symbols: [u8]) -> Text { symbols.chunks(9).map(row => row.utf8_lossy()).join("\n") }
+fn game_on(map: Str) -> Game { read_map(map) else panic("the map can't be read") }
 
 // The largest board, as a chessboard of O and N. They only spell words of two and four letters, so
 // the one odd bite is ONE, and there are a great many ways to wander without it.

@@ -5,7 +5,7 @@ import ./grid { Direction }
 import ./hints { Hint }
 
 // All that matters about a bite to where it leaves the ant and the ground.
-data Stride { facing: Direction, length: Size }
+pub data Stride { facing: Direction, length: Size }
 
 type Kind = nudge | answer | go_back
 
