@@ -69,6 +69,24 @@ button, canvas { touch-action: manipulation; }
 
 p { margin: 0; }
 
+/* This lies over the top of the board, so that it moves no control out of view. */
+.refusal {
+  grid-area: stage;
+  place-self: start center;
+  z-index: 1;
+  display: flex;
+  align-items: center;
+  gap: 0.5rem;
+  padding: 0.4rem 0.4rem 0.4rem 0.9rem;
+  border: 1px solid #ff9a90;
+  border-radius: 0.9rem;
+  background: var(--shade);
+  color: #ff9a90;
+}
+
+/* A player's name for a level is shown just as it was typed, in whatever script. */
+bdi { white-space: pre-wrap; overflow-wrap: anywhere; }
+
 .eyebrow {
   color: var(--faded);
   font-size: 0.75rem;
@@ -173,6 +191,7 @@ button.big:disabled { background: var(--rim); color: var(--cream); }
 .stars svg { display: block; width: 1em; height: 1em; }
 .stars .earned svg { color: var(--amber); fill: currentColor; }
 .home .stars { font-size: 2.6rem; }
+.under-par { color: var(--amber); font: 700 1.2rem var(--font-heading); }
 
 @media (prefers-reduced-motion: no-preference) {
   .home .earned { animation: pop 400ms backwards cubic-bezier(0.3, 1.8, 0.6, 1); }
@@ -286,6 +305,7 @@ dialog .shortcuts { min-width: 13.5rem; }
   h1 { font-size: 1.1rem; }
   .backdrop { opacity: 0.4; }
   .panel { display: contents; }
+  .refusal { order: -2; }
   .heading { order: -1; gap: 0; }
   .heading h2 { font-size: 1.15rem; }
   .home { gap: 0.4rem; min-height: 9.2rem; border: 0; }

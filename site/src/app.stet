@@ -1,10 +1,12 @@
 // The Backward Bite, a word puzzle in which a trap-jaw ant gets home by recoil alone.
 import icons { Icon }
+import router
 import widgets/tooltips
 import ./commands
 import ./kept
 import ./levels/daily
 import ./levels/written { WrittenLevel }
+import ./links
 import ./paint/scene { Scene }
 import ./play
 import ./progress
@@ -12,9 +14,12 @@ import ./rules/attempt
 import ./rules/game { Game }
 import ./rules/hints
 import ./rules/level { Level }
+import ./rules/made { Made }
 import ./rules/solver
 import ./rules/turn { Turn }
+import ./shelf
 import ./sound
+import ./store
 import ./views/backdrop { Backdrop }
 import ./views/board { Board, animate }
 import ./views/help { Help }
@@ -22,6 +27,7 @@ import ./views/home { Home }
 import ./views/jaws { Jaws }
 import ./views/level_picker { LevelPicker }
 import ./views/panel { Heading, SaveWarning, Tools, WordsBitten }
+import ./views/refusal { Refusal }
 
 // A landing is previewed before it counts. A turn takes no bite but the one whose preview has been
 // shown, so these stop a handler from going around the turn, or from vouching for its own aim. The
@@ -32,6 +38,7 @@ claim never uses Game.bite except [
   solver.shortest_route,
   hints.next_hint,
   Level.checked,
+  Made.checked,
   attempt.undo,
   attempt.resume,
 ]
@@ -40,10 +47,11 @@ claim never uses Turn.mark_shown except [animate]
 
 // The bites that a level is resumed with come from storage, which no handler can write by itself.
 claim never uses attempt.resume except [kept.attempt_on]
-claim never uses Storage.set except [kept.save, kept.set_last_open, progress.record, sound.toggle]
+claim never uses Storage.set except [store.set, kept.set_last_open, progress.record, sound.toggle]
+claim never uses store.set except [kept.save, shelf.add]
 
 // Nor can a handler move the ant by starting a new game on the same ground.
-claim never uses Game.start except [WrittenLevel.checked, daily.level_on]
+claim never uses Game.start except [WrittenLevel.checked, daily.level_on, Made.checked]
 
 // The one search that never gives up is kept from the boards that players draw.
 claim never uses solver.shortest_route except [daily.level_on]
@@ -54,6 +62,16 @@ claim before Turn.mark_shown(_) { Scene.draw returned _ }
 view Page() {
   var is_choosing = false
   var is_reading_help = false
+
+  // A link can also be pasted over the page's address while it's open.
+  task follow_links {
+    restart on router.fragment()
+
+    if router.fragment().is_empty() { return }
+    links.follow(router.fragment())
+    @is_choosing = false
+    @is_reading_help = false
+  }
 
   <main
     class="game dark"
@@ -75,9 +93,10 @@ view Page() {
       </button>
       <SoundSwitch/>
     </header>
+    <Refusal/>
     <Board/>
     // The key scrolls the panel back to its controls for each level.
-    <div class="panel" key={play.level.name}>
+    <div class="panel" key={play.level.id}>
       <Heading/>
       if play.is_home {
         <Home on.browse={@is_choosing = true}/>

@@ -1,8 +1,8 @@
 import test_tabs { BrowserTab, css, open_tab, wait, role }
 
 // Few frames are drawn, since each takes a while in a browser with no GPU.
-pub fn open_game() -> BrowserTab {
-  tab = open_tab("/")
+pub fn open_game(address: Str = "/", browser: Str = "tab") -> BrowserTab {
+  tab = open_tab(address, browser: browser)
   tab.set_frame_rate(4)
   tab
 }

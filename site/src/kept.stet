@@ -3,58 +3,41 @@ import ./levels/campaign
 import ./levels/daily
 import ./rules/attempt { Attempt }
 import ./rules/level { Level }
+import ./shelf
+import ./store
 
 // Each level has a key of its own, so that no save, and no damage, reaches another level.
 const attempt_prefix = "attempt/"
 const last_open_key = "last open"
 
-// What the browser refused to store, by the level's name. It lasts until a reload.
-var unsaved = Map<Text, Text?>()
-
-pub live has_unsaved = @unsaved.any((_, text) => text is not none)
-
 pub fn attempt_on(puzzle: Level) -> Attempt {
-  text = @unsaved.get(puzzle.name) else Storage.get(:local, attempt_prefix + puzzle.name)
-  attempt.resume(puzzle, text)
+  attempt.resume(puzzle, store.get(attempt_prefix + puzzle.id))
 }
 
 pub fn save(puzzle: Level, latest: Attempt) {
-  text = latest.kept_text()
-  if Storage.set(:local, attempt_prefix + puzzle.name, text) {
-    _ = @unsaved.swap_remove(puzzle.name)
-  } else {
-    @unsaved[puzzle.name] = text
-  }
+  store.set(attempt_prefix + puzzle.id, latest.kept_text())
 }
 
-// The names of the levels that have something to come back to.
+// The ids of the levels that have something to come back to.
 pub fn under_way() -> List<Text> {
-  var names = Set.of(@unsaved.keys())
-  for key in Storage.keys(:local) {
-    if key.strip_prefix(attempt_prefix) is some(name) { names.add(name) }
-  }
-
-  var found = List<Text>()
-  for name in names {
-    if level_named(name) is some(puzzle) and attempt_on(puzzle).is_under_way() { found.push(name) }
-  }
-
-  found
+  store.names_under(attempt_prefix)
+    .filter(id => level_for(id) is some(puzzle) and attempt_on(puzzle).is_under_way())
 }
 
 // A tab remembers its own level, and a new tab takes the one that was last open in any.
 pub fn last_open() -> Level? {
-  level_named(try (Storage.get(:session, last_open_key) else Storage.get(:local, last_open_key)))
+  level_for(try (Storage.get(:session, last_open_key) else Storage.get(:local, last_open_key)))
 }
 
-// Pass none once the ant is home. That's stored as an empty name, so that this tab doesn't fall
+// Pass none once the ant is home. That's stored as an empty id, so that this tab doesn't fall
 // back on another's level. If the browser refuses, a reload just opens a different level.
-pub fn set_last_open(name: Str?) {
-  _ = Storage.set(:session, last_open_key, name else "")
-  _ = Storage.set(:local, last_open_key, name else "")
+pub fn set_last_open(id: Str?) {
+  _ = Storage.set(:session, last_open_key, id else "")
+  _ = Storage.set(:local, last_open_key, id else "")
 }
 
-fn level_named(name: Str) -> Level? {
-  if daily.day_of(name) is some(day) { return daily.level_on(day) }
-  campaign.levels.first_where(puzzle => puzzle.name == name)?.checked()
+fn level_for(id: Str) -> Level? {
+  if shelf.find(id) is some(shared) { return shared.level }
+  if daily.day_of(id) is some(day) { return daily.level_on(day) }
+  campaign.levels.first_where(puzzle => puzzle.name == id)?.checked()
 }

@@ -46,7 +46,7 @@ pub live is_stuck = not @is_won and solver.safe_bites(@game, :whole_list).is_emp
 // A flight hides the preview, so none may be shown while a word is being spelled.
 tested claim @flight is none or @aim.picks.is_empty()
 
-task note_first_level { kept.set_last_open(@level.name) }
+task note_first_level { kept.set_last_open(@level.id) }
 
 // The ant faces the way that its last bite left it.
 fn first_turn(position: Game) -> Turn {
@@ -70,7 +70,7 @@ fn move_to(next: Turn) {
 
 fn keep() {
   kept.save(@level, Attempt { game: @game, hints: @hint_tally })
-  kept.set_last_open(if @is_won { none } else { @level.name })
+  kept.set_last_open(if @is_won { none } else { @level.id })
 }
 
 pub fn mark_shown() { @turn.mark_shown() }
@@ -161,7 +161,7 @@ pub fn open(puzzle: Level) {
   set_turn(first_turn(resumed.game))
   @hint_tally = resumed.hints
   @hint = none
-  kept.set_last_open(puzzle.name)
+  kept.set_last_open(puzzle.id)
 }
 
 pub fn restart() {

@@ -9,9 +9,9 @@ live saved = storage.slot("stars", Scores {})
 
 pub live total_stars = campaign.levels.sum(puzzle => stars(puzzle.name))
 
-pub fn stars(name: Str) -> Stars { @saved.value.stars(name) }
+pub fn stars(id: Str) -> Stars { @saved.value.stars(id) }
 
-pub fn record(puzzle: Level, earned: Stars) { @saved.change(it => it.record(puzzle.name, earned)) }
+pub fn record(puzzle: Level, earned: Stars) { @saved.change(it => it.record(puzzle.id, earned)) }
 
 pub fn first_unfinished() -> WrittenLevel? {
   campaign.levels.first_where(puzzle => stars(puzzle.name) == 0)

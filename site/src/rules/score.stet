@@ -9,19 +9,19 @@ pub table stars_for(hints: Size) -> Stars {
   else  => 1
 }
 
-// The best result for each level, by the level's name.
+// The best result for each level, by the level's id.
 pub data Scores { best: Map<Text, Stars> = Map() }
 pub Scores is Json
 
-pub fn Scores.stars(self, name: Str) -> Stars { @best.get(name) else 0 }
+pub fn Scores.stars(self, id: Str) -> Stars { @best.get(id) else 0 }
 
-pub fn Scores.record(edit self, name: Str, stars: Stars) {
-  claim @stars(name) == max(stars, old @stars(name))
+pub fn Scores.record(edit self, id: Str, stars: Stars) {
+  claim @stars(id) == max(stars, old @stars(id))
 
   // Playing one level never costs anything in another.
-  claim every other: Text { other == name or @stars(other) == (old self).stars(other) }
+  claim every other: Text { other == id or @stars(other) == (old self).stars(other) }
 
-  @best[name] = max(stars, @stars(name))
+  @best[id] = max(stars, @stars(id))
 }
 
 expect [0, 1, 3, 4].map(hints => stars_for(hints)) == [3, 2, 2, 1]

@@ -9,10 +9,11 @@ pub view Home(on.browse) {
   <section class="home">
     <h2>"Home!"</h2>
     <StarRow earned={play.stars}/>
+    if play.game.bites.size < play.level.par() { <p class="under-par">"Under par!"</p> }
     <p role="status">
       "{@squares} squares in {play.game.bites.size.with_noun("bite", "bites")}, and not one step forward."
     </p>
-    if campaign.level_after(play.level.name) is some(next) {
+    if campaign.level_after(play.level.id) is some(next) {
       <button class="primary big" autofocus on.click={play.open(next.checked())}>
         "Next level"
       </button>

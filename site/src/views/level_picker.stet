@@ -64,7 +64,7 @@ pub view LevelPicker(on.close) {
 }
 
 view Choice(name: Str, number: Int?, is_under_way: Bool, on.choose) {
-  <button class="plain choice" aria-current={name == play.level.name} on.click={on.choose()}>
+  <button class="plain choice" aria-current={name == play.level.id} on.click={on.choose()}>
     if number is some(shown) { <b>"{shown}"</b> }
     <span class="name">{name}</span>
     <StarRow earned={progress.stars(name)}/>

@@ -1,18 +1,18 @@
 // What stands beside the board: the level's heading, its tally and its tools.
 import icons { Icon }
-import ../kept
 import ../levels/campaign
 import ../play
+import ../store
 
 pub view Heading() {
   live seed_count = play.level.start.seeds.size
 
   <section class="heading">
-    if campaign.chapter_of(play.level.name) is some(chapter)
-        and campaign.number_of(play.level.name) is some(number) {
+    if campaign.chapter_of(play.level.id) is some(chapter)
+        and campaign.number_of(play.level.id) is some(number) {
       <p class="eyebrow">"Level {number} · {chapter.name}"</p>
     }
-    <h2>{play.level.name}</h2>
+    <h2><bdi>{play.level.name}</bdi></h2>
     <p class="tip">{play.level.tip}</p>
     <ul class="tally">
       <li>"Bites " <b>"{play.game.bites.size}"</b></li>
@@ -40,7 +40,7 @@ pub view Tools() {
 }
 
 pub view SaveWarning() {
-  if kept.has_unsaved {
+  if store.has_unsaved {
     <p class="unsaved" role="alert">
       "This browser won't save your place, so a reload would lose it."
     </p>
