@@ -240,6 +240,31 @@ dialog .shortcuts { min-width: 13.5rem; }
 .choice .under-way { color: var(--leaf); font-size: 0.75rem; }
 .choice b { font: 700 1.25rem var(--font-heading); }
 
+dialog.confirm { width: 26rem; overflow-wrap: anywhere; }
+
+.made { display: grid; gap: 0.5rem; padding: 0; list-style: none; outline: none; }
+.made:empty { display: none; }
+.made li { display: flex; flex-wrap: wrap; align-items: center; gap: 0.25rem 0.5rem; margin: 0; }
+.made .choice { flex: 1 1 14rem; min-width: 0; overflow: hidden; }
+.made .name { font-size: 1rem; }
+.offers { display: flex; flex-wrap: wrap; justify-content: center; margin: auto; }
+.offers button { padding-inline: 0.5rem; }
+
+.link-box { display: grid; grid-template-columns: minmax(0, 1fr) auto; align-items: center; gap: 0.3rem 0.5rem; width: 100%; }
+.link-box p { grid-column: 1 / -1; color: var(--faded); font-size: 0.85rem; }
+
+.link-box code {
+  max-height: 4.6rem;
+  padding: 0.4rem 0.6rem;
+  overflow-y: auto;
+  border: 1px solid var(--rim);
+  background: #0c0e08;
+  font-size: 0.75rem;
+  text-align: left;
+  word-break: break-all;
+  user-select: all;
+}
+
 /* On a phone that's on its side, a narrower panel stays beside the board. */
 
 @media (30rem <= width <= 52rem) and (orientation: landscape) {

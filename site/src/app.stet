@@ -1,6 +1,7 @@
 // The Backward Bite, a word puzzle in which a trap-jaw ant gets home by recoil alone.
 import icons { Icon }
 import router
+import widgets/dialog
 import widgets/tooltips
 import ./commands
 import ./kept
@@ -47,8 +48,13 @@ claim never uses Turn.mark_shown except [animate]
 
 // The bites that a level is resumed with come from storage, which no handler can write by itself.
 claim never uses attempt.resume except [kept.attempt_on]
-claim never uses Storage.set except [store.set, kept.set_last_open, progress.record, sound.toggle]
-claim never uses store.set except [kept.save, shelf.add]
+claim never uses Storage.set except [store.set, kept.set_last_open, progress.record, progress.forget, sound.toggle]
+claim never uses store.set except [kept.save, kept.forget, shelf.add, shelf.remove]
+
+// A made level, its bites and its stars are only forgotten once the player has said yes.
+claim before shelf.remove(_) { dialog.confirm returned true }
+claim before kept.forget(_) { dialog.confirm returned true }
+claim before progress.forget(_) { dialog.confirm returned true }
 
 // Nor can a handler move the ant by starting a new game on the same ground.
 claim never uses Game.start except [WrittenLevel.checked, daily.level_on, Made.checked]
@@ -109,6 +115,7 @@ view Page() {
     </div>
     if @is_choosing { <LevelPicker on.close={@is_choosing = false}/> }
     if @is_reading_help { <Help on.close={@is_reading_help = false}/> }
+    <dialog.ConfirmDialog/>
     <tooltips.Tooltips/>
   </main>
 }

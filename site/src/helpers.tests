@@ -49,3 +49,28 @@ pub fn marked(tab: BrowserTab) -> List<Text> {
   tab.click("Close")
   names
 }
+
+// The text of each level's button under "Made and shared", with its stars.
+pub fn shelved(tab: BrowserTab) -> List<Text> {
+  tab.click("Levels")
+  listed = List.filled_by(tab.count(css(".made .choice")), i => {
+    row = ".made li:nth-child({i + 1})"
+    tab.texts(css("{row} .choice")).join("") + "*".repeat(tab.count(css("{row} .earned")))
+  })
+
+  tab.click("Close")
+  listed
+}
+
+pub fn remove_row(tab: BrowserTab, row: Int) {
+  tab.click("Levels")
+  tab.click(css(".made li:nth-child({row}) button", text: "Remove"))
+  tab.click(css(".confirm button", text: "Remove"))
+  tab.click("Close")
+}
+
+// The link that's showing, without the site's name, as a test's tab needs it.
+pub fn shown_link(tab: BrowserTab) -> Text {
+  [address] = tab.texts(css(".link-box code")) else panic("there isn't just one link")
+  "/#" + (address.cut('#').1 else panic("the link has no level"))
+}

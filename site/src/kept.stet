@@ -18,6 +18,8 @@ pub fn save(puzzle: Level, latest: Attempt) {
   store.set(attempt_prefix + puzzle.id, latest.kept_text())
 }
 
+pub fn forget(id: Str) { store.set(attempt_prefix + id, none) }
+
 // The ids of the levels that have something to come back to.
 pub fn under_way() -> List<Text> {
   store.names_under(attempt_prefix)

@@ -9,14 +9,15 @@ import ./rules/game { Game }
 import ./rules/grid { Direction, Spot }
 import ./rules/hints { Hint }
 import ./rules/level { Level }
+import ./rules/made
 import ./rules/score
 import ./rules/solver
 import ./rules/tally { Tally }
 import ./rules/turn { Turn }
+import ./shelf
 import ./sound
 
-pub var level =
-  kept.last_open() else (progress.first_unfinished() else campaign.levels[0]).checked()
+pub var level = kept.last_open() else next_to_play()
 
 var turn = first_turn(kept.attempt_on(@level).game)
 var hint_tally = kept.attempt_on(@level).hints
@@ -47,6 +48,15 @@ pub live is_stuck = not @is_won and solver.safe_bites(@game, :whole_list).is_emp
 tested claim @flight is none or @aim.picks.is_empty()
 
 task note_first_level { kept.set_last_open(@level.id) }
+
+// Otherwise the next move would keep its bites and hints again. Another tab may have removed it.
+task leave_removed_level {
+  run while made.is_made(@level.id) and shelf.find(@level.id) is none
+
+  open(next_to_play())
+}
+
+fn next_to_play() -> Level { (progress.first_unfinished() else campaign.levels[0]).checked() }
 
 // The ant faces the way that its last bite left it.
 fn first_turn(position: Game) -> Turn {

@@ -13,6 +13,8 @@ pub fn stars(id: Str) -> Stars { @saved.value.stars(id) }
 
 pub fn record(puzzle: Level, earned: Stars) { @saved.change(it => it.record(puzzle.id, earned)) }
 
+pub fn forget(id: Str) { @saved.change(it => it.forget(id)) }
+
 pub fn first_unfinished() -> WrittenLevel? {
   campaign.levels.first_where(puzzle => stars(puzzle.name) == 0)
 }

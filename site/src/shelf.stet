@@ -40,3 +40,8 @@ pub fn add(shared: Made) {
   store.set(prefix + shared.level.id, json.encode(entry))
   @levels = load()
 }
+
+pub fn remove(id: Str) {
+  store.set(prefix + id, none)
+  @levels = load()
+}

@@ -24,4 +24,11 @@ pub fn Scores.record(edit self, id: Str, stars: Stars) {
   @best[id] = max(stars, @stars(id))
 }
 
+pub fn Scores.forget(edit self, id: Str) {
+  claim @stars(id) == 0
+  claim every other: Text { other == id or @stars(other) == (old self).stars(other) }
+
+  _ = @best.swap_remove(id)
+}
+
 expect [0, 1, 3, 4].map(hints => stars_for(hints)) == [3, 2, 2, 1]

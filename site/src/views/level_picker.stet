@@ -8,7 +8,8 @@ import ../levels/daily
 import ../play
 import ../progress
 import ../rules/level { Level }
-import ./stars { StarRow }
+import ./choice { Choice }
+import ./made_list { MadeList }
 
 pub view LevelPicker(on.close) {
   var today = locale.local_date(Clock.now())
@@ -40,6 +41,7 @@ pub view LevelPicker(on.close) {
       <div class="choices">
         for puzzle in chapter.levels {
           <Choice
+            id={puzzle.name}
             name={puzzle.name}
             number={campaign.number_of(puzzle.name)}
             is_under_way={@under_way.has(puzzle.name)}
@@ -53,21 +55,13 @@ pub view LevelPicker(on.close) {
       for day in @days key day {
         name = daily.name_on(day)
         <Choice
+          id={name}
           name={name}
-          number={none}
           is_under_way={@under_way.has(name)}
           on.choose={choose(daily.level_on(day))}
         />
       }
     </div>
+    <MadeList under_way={@under_way} on.choose={choose(value)}/>
   </dialog.Dialog>
-}
-
-view Choice(name: Str, number: Int?, is_under_way: Bool, on.choose) {
-  <button class="plain choice" aria-current={name == play.level.id} on.click={on.choose()}>
-    if number is some(shown) { <b>"{shown}"</b> }
-    <span class="name">{name}</span>
-    <StarRow earned={progress.stars(name)}/>
-    if is_under_way { <span class="under-way">"Under way"</span> }
-  </button>
 }
