@@ -51,7 +51,7 @@ button, canvas { touch-action: manipulation; }
 .backdrop { position: fixed; inset: 0; z-index: -1; width: 100%; height: 100%; }
 .stage { grid-area: stage; position: relative; }
 #board { position: absolute; width: 100%; height: 100%; outline: none; }
-#board.pressable { cursor: pointer; }
+#board.pressable, .drawing #board { cursor: pointer; }
 
 .panel {
   grid-area: panel;
@@ -201,6 +201,36 @@ button.big:disabled { background: var(--rim); color: var(--cream); }
 
 @keyframes pop { from { scale: 0; } }
 
+/* Drawing a level */
+
+.editor { gap: 0.75rem; }
+.editor [role="status"] { font-size: 0.9rem; line-height: 1.3; }
+
+.brushes { display: grid; grid-template-columns: repeat(5, minmax(0, 1fr)); gap: 0.2rem; }
+
+.brushes button {
+  display: grid;
+  justify-items: center;
+  gap: 0.1rem;
+  padding: 0.25rem 0 0.1rem;
+  border: 2px solid transparent;
+  border-radius: 0.6rem;
+  font-size: 0.75rem;
+}
+
+.brushes [aria-pressed="true"] { border-color: var(--amber); color: var(--amber); }
+.brushes canvas { width: 2.2rem; height: 2.2rem; border-radius: 0.45rem; }
+
+.keypad { display: grid; grid-template-columns: repeat(10, minmax(0, 1fr)); gap: 0.2rem; }
+.keypad button { height: 2.1rem; min-height: 0; border-radius: 0.45rem; text-align: center; }
+.keypad .letter { background: #5a412c; font: 700 1rem var(--font-heading); }
+.keypad .way { grid-column: span 2; background: #2b2918; font-size: 0.8rem; }
+.keypad [aria-pressed="true"] { background: var(--cream); color: var(--ink); }
+
+.sizes { display: flex; justify-content: center; gap: 1rem; }
+.sizes label { display: flex; align-items: center; gap: 0.5rem; }
+.sizes select { width: auto; }
+
 /* Dialogs */
 
 dialog {
@@ -235,6 +265,8 @@ dialog .shortcuts { min-width: 13.5rem; }
   white-space: normal;
 }
 
+.fresh { grid-template-columns: repeat(auto-fit, minmax(7rem, 1fr)); }
+.fresh .choice { place-content: center; justify-items: center; font-size: 0.9rem; }
 .choice:hover { background: #3b3820; }
 .choice[aria-current="true"] { border-color: var(--amber); }
 .choice .under-way { color: var(--leaf); font-size: 0.75rem; }
@@ -276,6 +308,7 @@ dialog.confirm { width: 26rem; overflow-wrap: anywhere; }
   .word { font-size: 1.15rem; }
   .tile { flex: 0 1 auto; min-width: 0; }
   .tools { flex-wrap: wrap; }
+  .game.drawing { grid-template-columns: minmax(0, 1fr) min(22rem, 50%); }
 }
 
 /* A short window has no room for the tip above the controls, so it goes below the tools. */
@@ -312,6 +345,9 @@ dialog.confirm { width: 26rem; overflow-wrap: anywhere; }
 
   .home { gap: 0.4rem; min-height: 12rem; }
   .home h2, .home .stars { font-size: 1.5rem; }
+
+  .editor h2 { order: 1; }
+  .keypad button { height: 1.9rem; }
 }
 
 /* On a phone that's upright, the panel's parts go above and below the board. */
@@ -349,6 +385,19 @@ dialog.confirm { width: 26rem; overflow-wrap: anywhere; }
   .word { font-size: 1.15rem; letter-spacing: 0.1em; }
   .rack { grid-column: span 2; gap: 0.3rem; height: 3.2rem; }
   .tile { width: min(3rem, 12.5vw); height: 2.8rem; font-size: 1.5rem; }
+
+  .editor .heading { display: contents; }
+  .editor h2 { order: -1; }
+  .editor .tip { order: 1; }
+  .drawing .stage { flex-basis: min(84vw, max(14rem, 100dvh - 21rem)); }
+}
+
+/* Wherever room is short, the pieces go in one row. */
+
+@media (width <= 52rem), (height <= 44rem) {
+  .brushes { grid-template-columns: repeat(9, minmax(0, 1fr)); gap: 0; }
+  .brushes button { font-size: 0.62rem; }
+  .brushes canvas { width: 1.7rem; height: 1.7rem; }
 }
 
 @media (width < 22rem) {

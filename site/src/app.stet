@@ -4,6 +4,7 @@ import router
 import widgets/dialog
 import widgets/tooltips
 import ./commands
+import ./drawing_keys
 import ./kept
 import ./levels/daily
 import ./levels/written { WrittenLevel }
@@ -23,12 +24,14 @@ import ./sound
 import ./store
 import ./views/backdrop { Backdrop }
 import ./views/board { Board, animate }
+import ./views/editor { Editor }
 import ./views/help { Help }
 import ./views/home { Home }
 import ./views/jaws { Jaws }
 import ./views/level_picker { LevelPicker }
 import ./views/panel { Heading, SaveWarning, Tools, WordsBitten }
 import ./views/refusal { Refusal }
+import ./workshop
 
 // A landing is previewed before it counts. A turn takes no bite but the one whose preview has been
 // shown, so these stop a handler from going around the turn, or from vouching for its own aim. The
@@ -48,8 +51,17 @@ claim never uses Turn.mark_shown except [animate]
 
 // The bites that a level is resumed with come from storage, which no handler can write by itself.
 claim never uses attempt.resume except [kept.attempt_on]
-claim never uses Storage.set except [store.set, kept.set_last_open, progress.record, progress.forget, sound.toggle]
-claim never uses store.set except [kept.save, kept.forget, shelf.add, shelf.remove]
+
+claim never uses Storage.set except [
+  store.set,
+  kept.set_last_open,
+  kept.set_drawing,
+  progress.record,
+  progress.forget,
+  sound.toggle,
+]
+
+claim never uses store.set except [kept.save, kept.forget, shelf.add, shelf.remove, workshop.keep]
 
 // A made level, its bites and its stars are only forgotten once the player has said yes.
 claim before shelf.remove(_) { dialog.confirm returned true }
@@ -81,7 +93,8 @@ view Page() {
 
   <main
     class="game dark"
-    on.keydown={commands.press(event)}
+    class.drawing={play.is_drawing}
+    on.keydown={if play.is_drawing { drawing_keys.press(event) } else { commands.press(event) }}
     on.keyup={commands.note_tab(event)}
     on.pointerdown={commands.note_pointer()}
   >
@@ -100,24 +113,25 @@ view Page() {
       <SoundSwitch/>
     </header>
     <Refusal/>
-    <Board/>
-    // The key scrolls the panel back to its controls for each level.
-    <div class="panel" key={play.level.id}>
-      <Heading/>
-      if play.is_home {
-        <Home on.browse={@is_choosing = true}/>
-      } else {
-        <Jaws/>
-      }
-      <Tools/>
-      <SaveWarning/>
-      <WordsBitten/>
-    </div>
+    if play.is_drawing { <Editor/> } else { <Playing on.browse={@is_choosing = true}/> }
     if @is_choosing { <LevelPicker on.close={@is_choosing = false}/> }
     if @is_reading_help { <Help on.close={@is_reading_help = false}/> }
     <dialog.ConfirmDialog/>
     <tooltips.Tooltips/>
   </main>
+}
+
+view Playing(on.browse) {
+  <Board/>
+
+  // The key scrolls the panel back to its controls for each level.
+  <div class="panel" key={play.level.id}>
+    <Heading/>
+    if play.is_home { <Home on.browse={on.browse()}/> } else { <Jaws/> }
+    <Tools/>
+    <SaveWarning/>
+    <WordsBitten/>
+  </div>
 }
 
 view SoundSwitch() {

@@ -9,6 +9,7 @@ import ./store
 // Each level has a key of its own, so that no save, and no damage, reaches another level.
 const attempt_prefix = "attempt/"
 const last_open_key = "last open"
+const drawing_key = "drawing"
 
 pub fn attempt_on(puzzle: Level) -> Attempt {
   attempt.resume(puzzle, store.get(attempt_prefix + puzzle.id))
@@ -36,6 +37,13 @@ pub fn last_open() -> Level? {
 pub fn set_last_open(id: Str?) {
   _ = Storage.set(:session, last_open_key, id else "")
   _ = Storage.set(:local, last_open_key, id else "")
+}
+
+// This is only for a reload. A new tab opens a level.
+pub fn was_drawing() -> Bool { Storage.get(:session, drawing_key) is not none }
+
+pub fn set_drawing(is_drawing: Bool) {
+  _ = Storage.set(:session, drawing_key, if is_drawing { "yes" } else { none })
 }
 
 fn level_for(id: Str) -> Level? {

@@ -19,6 +19,8 @@ import ./sound
 
 pub var level = kept.last_open() else next_to_play()
 
+pub var is_drawing = kept.was_drawing()
+
 var turn = first_turn(kept.attempt_on(@level).game)
 var hint_tally = kept.attempt_on(@level).hints
 
@@ -51,12 +53,14 @@ task note_first_level { kept.set_last_open(@level.id) }
 
 // Otherwise the next move would keep its bites and hints again. Another tab may have removed it.
 task leave_removed_level {
-  run while made.is_made(@level.id) and shelf.find(@level.id) is none
+  run while not @is_drawing and made.is_made(@level.id) and shelf.find(@level.id) is none
 
   open(next_to_play())
 }
 
-fn next_to_play() -> Level { (progress.first_unfinished() else campaign.levels[0]).checked() }
+fn next_to_play() -> Level {
+  (progress.first_unfinished() else campaign.levels[0]).checked()
+}
 
 // The ant faces the way that its last bite left it.
 fn first_turn(position: Game) -> Turn {
@@ -171,7 +175,14 @@ pub fn open(puzzle: Level) {
   set_turn(first_turn(resumed.game))
   @hint_tally = resumed.hints
   @hint = none
+  @is_drawing = false
   kept.set_last_open(puzzle.id)
+  kept.set_drawing(false)
+}
+
+pub fn draw() {
+  @is_drawing = true
+  kept.set_drawing(true)
 }
 
 pub fn restart() {

@@ -124,7 +124,9 @@ fn Session.play(edit self, step: Step, levels: [Level], edit rng: Rng) -> Bool {
     :choose => {
       @go_to(levels[rng.below(levels.size)])
       tab.click("Levels")
-      begun = levels
+
+      // The trail is listed first.
+      begun = (levels[4..] + levels[..4])
         .map(level => level.name)
         .filter(name => (@records.get(name) else Record {}) != Record {})
       expect tab.texts(css(".choice:has(.under-way) .name")) == begun

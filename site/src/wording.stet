@@ -1,6 +1,8 @@
-// What the page says about the bite that's being spelled.
+// What the page says about the bite that's being spelled, or the level that's being drawn.
 import ./rules/aim { Aim }
+import ./rules/board { Board, Piece }
 import ./rules/game { Game, Hazard }
+import ./rules/grid { Spot }
 import ./rules/hints { Hint }
 
 table place_of(hazard: Hazard) -> Str {
@@ -48,4 +50,23 @@ pub fn describe_hint(hint: Hint) -> Text {
 // For someone who can't see the canvas.
 pub fn describe_ant(aim: Aim, game: Game) -> Text {
   "The ant is in column {game.ant.x + 1}, row {game.ant.y + 1}, facing {aim.facing.name}."
+}
+
+pub fn name_of(piece: Piece) -> Text {
+  match piece {
+    :letter(letter) => "{Char(letter)}"
+    :moss => "Moss"
+    :puddle => "Puddle"
+    :hole => "Hole"
+    :spider => "Spider"
+    :toad => "Toad"
+    :seed => "Seed"
+    :nest => "Nest"
+    :ant => "Ant"
+  }
+}
+
+pub fn describe_square(drawn: Board, spot: Spot) -> Text {
+  piece = drawn.at(spot) else panic("the cursor is off the board")
+  "Column {spot.x + 1}, row {spot.y + 1}: {name_of(piece)}"
 }

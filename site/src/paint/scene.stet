@@ -2,8 +2,8 @@
 import browser
 import math { tau }
 import ../rules/aim { Aim }
-import ../rules/game { Game }
-import ../rules/grid { Direction }
+import ../rules/game { Game, hazard_on }
+import ../rules/grid { Direction, Spot }
 import ../rules/ground { Ground }
 import ./camera { Camera, Point, angle_of, center_of }
 import ./creatures { Pose }
@@ -27,14 +27,17 @@ pub fn Scene.draw(self, pen: Pen, seconds: F64) {
   carried = @seed_count - seen.seeds.size
 
   terrain.draw_ground(pen, @game.ground, seconds)
-  draw_danger(pen, seen, @game.ground)
-  draw_residents(pen, seen, seconds)
+  draw_danger(pen, @game.ground, seen.are_toads_awake())
+  draw_residents(pen, seen.ground, seen.ant, seen.seeds, seen.are_toads_awake(), seconds)
   if seen.is_won() {
     at(pen, center_of(seen.ant), () => draw_welcome(pen, seconds))
   }
 
   if @flight is none and not seen.is_won() { marks.draw_aim(pen, seen, @aim, seconds) }
-  if not is_airborne { draw_standing_ant(pen, seen, @aim.facing, carried, seconds) }
+  if not is_airborne {
+    draw_standing_ant(pen, seen.ground, seen.ant, @aim.facing, carried, seconds)
+  }
+
   if @flight is some(jump) { jump.draw(pen, carried, seconds) }
 }
 
@@ -49,9 +52,16 @@ fn draw_welcome(pen: Pen, seconds: F64) {
   }
 }
 
-fn draw_standing_ant(pen: Pen, game: Game, facing: Direction, seeds: Int, seconds: F64) {
-  center = center_of(game.ant)
-  underfoot = game.ground.letter_at(game.ant)
+pub fn draw_standing_ant(
+  pen: Pen,
+  floor: Ground,
+  ant: Spot,
+  facing: Direction,
+  seeds: Int,
+  seconds: F64,
+) {
+  center = center_of(ant)
+  underfoot = floor.letter_at(ant)
   if underfoot is not none { slab(pen, "#3d2c1c", center.x, center.y, 93.0, 93.0) }
   turned(pen, center, angle_of(facing), () => {
     glow(pen, "255 236 170", 0.6, 85.0)
@@ -66,48 +76,50 @@ fn draw_standing_ant(pen: Pen, game: Game, facing: Direction, seeds: Int, second
 }
 
 // Tints the squares where a predator would catch the next landing, and keeps their letters bright.
-fn draw_danger(pen: Pen, game: Game, floor: Ground) {
+pub fn draw_danger(pen: Pen, floor: Ground, are_toads_awake: Bool) {
   for spot in floor.spots() {
     if floor.at(spot) is some(:hole | :puddle) { continue }
-    color = match game.hazard_at(spot) {
+    color = match hazard_on(floor, spot, are_toads_awake) {
       some(:spider) => "rgb(120 70 200 / 0.3)"
       some(:toad) => "rgb(240 50 70 / 0.36)"
-      none if game.ground.is_in_tongue_reach(spot) => "rgb(170 210 255 / 0.16)"
+      none if floor.is_in_tongue_reach(spot) => "rgb(170 210 255 / 0.16)"
       else => continue
     }
 
     center = center_of(spot)
     slab(pen, color, center.x, center.y, 96.0, 96.0)
-    if game.ground.letter_at(spot) is some(letter) {
+    if floor.letter_at(spot) is some(letter) {
       label(pen, "#fbeedd", "{Char(letter)}", center.x, center.y - 3.0, 48.0)
     }
   }
 }
 
-fn draw_residents(pen: Pen, game: Game, seconds: F64) {
-  for spot in game.ground.spots() {
+pub fn draw_residents(
+  pen: Pen,
+  floor: Ground,
+  ant: Spot,
+  seeds: [Spot],
+  are_toads_awake: Bool,
+  seconds: F64,
+) {
+  for spot in floor.spots() {
     center = center_of(spot)
-    toward_ant = F64(game.ant.y - spot.y).atan2(F64(game.ant.x - spot.x))
-    match game.ground.at(spot) {
-      some(:nest) => at(pen, center, () => terrain.draw_nest(pen, game.seeds.is_empty(), seconds))
+    toward_ant = F64(ant.y - spot.y).atan2(F64(ant.x - spot.x))
+    match floor.at(spot) {
+      some(:nest) => at(pen, center, () => terrain.draw_nest(pen, seeds.is_empty(), seconds))
       some(:spider) => {
         at(pen, center, () => creatures.draw_web(pen))
         turned(pen, center, toward_ant, () => creatures.draw_spider(pen, seconds))
       }
       some(:toad) => {
-        turned(
-          pen,
-          center,
-          toward_ant,
-          () => creatures.draw_toad(pen, game.are_toads_awake(), seconds),
-        )
-        if not game.are_toads_awake() { at(pen, center, () => creatures.draw_snores(pen, seconds)) }
+        turned(pen, center, toward_ant, () => creatures.draw_toad(pen, are_toads_awake, seconds))
+        if not are_toads_awake { at(pen, center, () => creatures.draw_snores(pen, seconds)) }
       }
       else => {}
     }
   }
 
-  for seed in game.seeds {
+  for seed in seeds {
     at(pen, center_of(seed), () => terrain.draw_seed(pen, seconds))
   }
 }

@@ -16,7 +16,7 @@ pub type Rows = Int where fewest_squares <= it <= most_rows
 pub type Piece = letter(Letter) | moss | puddle | hole | spider | toad | seed | nest | ant
 
 // The ant and the seeds stand on moss.
-fn Piece.square(self) -> Square {
+pub fn Piece.square(self) -> Square {
   match self {
     :letter(letter) => :letter(letter)
     :moss | :seed | :ant => :moss

@@ -4,7 +4,11 @@ import ./stars { StarRow }
 
 // A level's button in the level list.
 pub view Choice(id: Str, name: Str, number: Int? = none, is_under_way: Bool, on.choose) {
-  <button class="plain choice" aria-current={id == play.level.id} on.click={on.choose()}>
+  <button
+    class="plain choice"
+    aria-current={not play.is_drawing and id == play.level.id}
+    on.click={on.choose()}
+  >
     if number is some(shown) { <b>"{shown}"</b> }
     <bdi class="name">{name}</bdi>
     <StarRow earned={progress.stars(id)}/>

@@ -13,6 +13,10 @@ pub data Clearing { tab: BrowserTab, columns: Int, rows: Int, square: F64, left:
 pub fn open_clearing(name: Str, columns: Int, rows: Int) -> Clearing {
   tab = open_level(name)
   tab.resize(1600, 1050)
+  clearing_in(tab, columns, rows)
+}
+
+pub fn clearing_in(tab: BrowserTab, columns: Int, rows: Int) -> Clearing {
   box = tab.bounding_box(css("#board"))
   (across, down) = (F64(columns), F64(rows))
   square = min(96.0, min(box.width / (across + 0.7), box.height / (down + 0.7)))
@@ -30,6 +34,12 @@ pub fn Clearing.click(self, column: F64, row: F64) {
   @tab.point_at(css("#board"), x, y)
   @tab.pointer_down()
   @tab.pointer_up()
+}
+
+pub fn Clearing.tap(self, column: F64, row: F64) {
+  (x, y) = @pixel(column, row)
+  @tab.finger_down(css("#board"), x, y)
+  @tab.finger_up()
 }
 
 pub fn wait_for_frame() { wait(260ms) }

@@ -2,6 +2,8 @@ import icons { Icon }
 import widgets/dialog
 import widgets/shortcuts
 import ../commands
+import ../drawing_keys
+import ../play
 
 pub view Help(on.close) {
   <dialog.Dialog aria-label="How to play" on.close={on.close()}>
@@ -17,10 +19,15 @@ pub view Help(on.close) {
     </p>
     <div class="columns">
       <Steps/>
-      <shortcuts.Sheet commands={commands.all}/>
+      if play.is_drawing {
+        <shortcuts.Sheet commands={drawing_keys.all}/>
+      } else {
+        <shortcuts.Sheet commands={commands.all}/>
+      }
     </div>
     <p class="tip">
-      "Every level has a way home in everyday words, and par is the fewest bites that it takes. "
+      "Every numbered level and trail has a way home in everyday words, and par is the fewest "
+      "bites that it takes. On a level that a player made, par is what its maker took. "
       "You earn three stars with no hints, two with up to three, and one with more. "
       "A repeated hint is free, and so is Undo."
     </p>

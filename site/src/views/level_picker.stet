@@ -8,6 +8,7 @@ import ../levels/daily
 import ../play
 import ../progress
 import ../rules/level { Level }
+import ../workshop
 import ./choice { Choice }
 import ./made_list { MadeList }
 
@@ -28,6 +29,11 @@ pub view LevelPicker(on.close) {
     on.close()
   }
 
+  fn make() {
+    workshop.open()
+    on.close()
+  }
+
   <dialog.Dialog class="picker" aria-label="Choose a level" on.close={on.close()}>
     <header>
       <h2>"The forest floor"</h2>
@@ -36,6 +42,21 @@ pub view LevelPicker(on.close) {
         <Icon name={icons.x}/>
       </button>
     </header>
+    <h3 class="eyebrow">"Your own, and one new every day"</h3>
+    <div class="choices fresh">
+      <button class="plain choice" aria-current={play.is_drawing} on.click={make()}>
+        <Icon name={icons.pencil}/>"Make a level"
+      </button>
+      for day in @days key day {
+        name = daily.name_on(day)
+        <Choice
+          id={name}
+          name={name}
+          is_under_way={@under_way.has(name)}
+          on.choose={choose(daily.level_on(day))}
+        />
+      }
+    </div>
     for chapter in campaign.chapters {
       <h3 class="eyebrow">{chapter.name}</h3>
       <div class="choices">
@@ -50,18 +71,6 @@ pub view LevelPicker(on.close) {
         }
       </div>
     }
-    <h3 class="eyebrow">"New every day"</h3>
-    <div class="choices">
-      for day in @days key day {
-        name = daily.name_on(day)
-        <Choice
-          id={name}
-          name={name}
-          is_under_way={@under_way.has(name)}
-          on.choose={choose(daily.level_on(day))}
-        />
-      }
-    </div>
     <MadeList under_way={@under_way} on.choose={choose(value)}/>
   </dialog.Dialog>
 }

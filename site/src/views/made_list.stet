@@ -25,10 +25,16 @@ pub view MadeList(under_way: [Text], on.choose: Level) {
   <h3 class="eyebrow">"Made and shared"</h3>
   <ul class="made" tabindex="-1">
     for shared in shelf.levels key shared.level.id {
-      <Row shared={shared} is_under_way={under_way.has(shared.level.id)} on.choose={on.choose(shared.level)}/>
+      <Row
+        shared={shared}
+        is_under_way={under_way.has(shared.level.id)}
+        on.choose={on.choose(shared.level)}
+      />
     }
   </ul>
-  if shelf.levels.is_empty() { <p class="tip">"Levels that you make, or open by a link, go here."</p> }
+  if shelf.levels.is_empty() {
+    <p class="tip">"Levels that you make, or open by a link, go here."</p>
+  }
 }
 
 view Row(shared: Made, is_under_way: Bool, on.choose) {
@@ -38,7 +44,11 @@ view Row(shared: Made, is_under_way: Bool, on.choose) {
   <li>
     <Choice id={shared.level.id} name={@name} is_under_way={is_under_way} on.choose={on.choose()}/>
     <div class="offers">
-      <button class="ghost" aria-expanded={@is_showing_link} on.click={@is_showing_link = not @is_showing_link}>
+      <button
+        class="ghost"
+        aria-expanded={@is_showing_link}
+        on.click={@is_showing_link = not @is_showing_link}
+      >
         <Icon name={icons.link}/>"Link"
       </button>
       <button class="ghost" on.click={ask_to_remove(shared.level.id, @name)}>

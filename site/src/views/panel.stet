@@ -42,7 +42,11 @@ pub view Tools() {
 pub view SaveWarning() {
   if store.has_unsaved {
     <p class="unsaved" role="alert">
-      "This browser won't save your place, so a reload would lose it."
+      if play.is_drawing {
+        "This browser won't save your draft or your levels, so a reload would lose them."
+      } else {
+        "This browser won't save your place, so a reload would lose it."
+      }
     </p>
   }
 }

@@ -1,0 +1,56 @@
+// The keyboard, while a level is being drawn. A letter or a map's symbol puts down its piece, and
+// every other key is in this list, which the help shows too.
+import widgets/shortcuts { Command }
+import ./rules/board { Piece }
+import ./rules/grid { Direction }
+import ./workshop
+
+pub type Action = move(Direction) | place(Piece) | switch_typing | undo
+
+// Some keyboards make the symbols hard to type, so each piece has a digit as well.
+pub const all: List<Command<Action>> = [
+  Command { id: Action.move(:north), label: "Move up", keys: "up" },
+  Command { id: Action.move(:east), label: "Move right", keys: "right" },
+  Command { id: Action.move(:south), label: "Move down", keys: "down" },
+  Command { id: Action.move(:west), label: "Move left", keys: "left" },
+  Command { id: Action.switch_typing, label: "Type across or down", keys: "/" },
+  Command { id: Action.place(:moss), label: "Moss (.)", keys: "1" },
+  Command { id: Action.place(:puddle), label: "Puddle (~)", keys: "2" },
+  Command { id: Action.place(:hole), label: "Hole (_)", keys: "3" },
+  Command { id: Action.place(:spider), label: "Spider (#)", keys: "4" },
+  Command { id: Action.place(:toad), label: "Toad (&)", keys: "5" },
+  Command { id: Action.place(:seed), label: "Seed (*)", keys: "6" },
+  Command { id: Action.place(:nest), label: "Nest (^)", keys: "7" },
+  Command { id: Action.place(:ant), label: "Ant (@)", keys: "8" },
+  Command { id: Action.place(:moss), label: "Rub out", keys: "backspace" },
+  Command { id: Action.undo, label: "Undo a change", keys: "mod+z" },
+]
+
+var listener = shortcuts.Listener()
+
+pub fn press(event: KeyEvent) {
+  if @listener.press(event, all) is some(chosen) {
+    run(chosen)
+  } else if piece_of(event) is some(piece) {
+    workshop.place(piece)
+  } else {
+    return
+  }
+
+  Window.focus("board")
+}
+
+fn piece_of(event: KeyEvent) -> Piece? {
+  if event.in_text_field or event.ctrl or event.meta or event.alt { return none }
+  [symbol] = event.key.bytes.upper_ascii() else return none
+  Piece.from_symbol(symbol)
+}
+
+fn run(chosen: Action) {
+  match chosen {
+    :move(direction) => workshop.move(direction)
+    :place(piece) => workshop.place(piece)
+    :switch_typing => workshop.set_typing(if workshop.typing == :east { :south } else { :east })
+    :undo => workshop.undo()
+  }
+}

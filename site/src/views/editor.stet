@@ -1,0 +1,144 @@
+// The screen on which a level is drawn.
+import browser
+import icons { Icon }
+import ../paint/camera { Camera }
+import ../paint/sketch
+import ../play
+import ../rules/board { Piece }
+import ../rules/grid { Direction, Spot }
+import ../wording
+import ../workshop
+import ./panel { SaveWarning }
+
+const pieces: List<Piece> = [:moss, :puddle, :hole, :spider, :toad, :seed, :nest, :ant]
+
+pub view Editor() {
+  <Sheet/>
+  <div class="panel editor">
+    <section class="heading">
+      <h2>"Make a level"</h2>
+      <p class="tip">
+        "Choose a piece and press a square, or move with the arrow keys and type. "
+        "The keys 1 to 8 put down moss, a puddle and so on."
+      </p>
+    </section>
+    <Brushes/>
+    <Keypad/>
+    <p role="status">{wording.describe_square(workshop.drawn, workshop.cursor)}</p>
+    <SaveWarning/>
+    <Tools/>
+    <Sizes/>
+  </div>
+}
+
+fn animate(canvas: HTMLCanvasElement) {
+  pen = canvas.get_context("2d") else return
+  loop {
+    now = await Window.next_frame()
+    seconds = if play.prefers_stillness() { 0.0 } else { now / 1000.0 }
+    sketch.draw(pen, workshop.drawn, workshop.cursor, workshop.typing, seconds)
+  }
+}
+
+fn spot_under(event: PointerEvent) -> Spot? {
+  spot = try Camera(workshop.drawn.ground(), event.width, event.height).spot_at(event.x, event.y)
+  if workshop.drawn.at(spot) is none { none } else { spot }
+}
+
+view Sheet() {
+  <div
+    class="stage"
+    role="presentation"
+    on.click={if spot_under(event) is some(spot) { workshop.press_square(spot) }}
+    on.keydown.enter={workshop.press_square(workshop.cursor)}
+    on.keydown.space.prevent={workshop.press_square(workshop.cursor)}
+  >
+    <canvas
+      id="board"
+      role="application"
+      tabindex="0"
+      autofocus
+      aria-label="Your draft"
+      on.mount={await animate(element)}
+    ></canvas>
+  </div>
+}
+
+view Brushes() {
+  <div class="brushes" role="group" aria-label="Pieces">
+    <Brush piece={none} label="Letter"/>
+    for piece in pieces key piece { <Brush piece={piece} label={wording.name_of(piece)}/> }
+  </div>
+}
+
+view Brush(piece: Piece?, label: Str) {
+  <button class="plain" aria-pressed={workshop.brush == piece} on.click={workshop.set_brush(piece)}>
+    <canvas
+      aria-hidden="true"
+      on.mount={await keep_painted(element, piece else :letter('A'))}
+    ></canvas>
+    {label}
+  </button>
+}
+
+fn keep_painted(canvas: HTMLCanvasElement, piece: Piece) {
+  pen = canvas.get_context("2d") else return
+  loop {
+    sketch.draw_sample(pen, piece)
+    await Window.wait_for(["resize"])
+  }
+}
+
+// Tab skips the letters, since whoever has a keyboard can type them.
+view Keypad() {
+  <div class="keypad" role="group" aria-label="Letters">
+    for letter in u8('A')..=u8('Z') {
+      <button class="plain letter" tabindex="-1" on.click={workshop.place(:letter(letter))}>
+        "{Char(letter)}"
+      </button>
+    }
+    for (direction, label) in [(Direction.east, "Across"), (:south, "Down")] key direction {
+      <button
+        class="plain way"
+        aria-pressed={workshop.typing == direction}
+        on.click={workshop.set_typing(direction)}
+      >
+        {label}
+      </button>
+    }
+  </div>
+}
+
+view Tools() {
+  <div class="tools">
+    <button class="ghost" disabled={not workshop.can_undo} on.click={workshop.undo()}>
+      <Icon name={icons.undo_2}/>"Undo"
+    </button>
+    <button class="ghost" on.click={workshop.fill()}><Icon name={icons.dices}/>"Fill"</button>
+    <button class="ghost" on.click={workshop.clear()}><Icon name={icons.eraser}/>"Clear"</button>
+  </div>
+}
+
+view Sizes() {
+  live width = workshop.drawn.width()
+  live height = workshop.drawn.height()
+
+  <div class="sizes">
+    <label>
+      "Columns"
+      <select value={@width} on.change={workshop.resize(value, @height)}>
+        for count in board.fewest_squares..=board.most_columns {
+          <option value={count}>"{count}"</option>
+        }
+      </select>
+    </label>
+    <label>
+      "Rows"
+      <select value={@height} on.change={workshop.resize(@width, value)}>
+        for count in board.fewest_squares..=board.most_rows {
+          <option value={count}>"{count}"</option>
+        }
+      </select>
+    </label>
+  </div>
+}

@@ -1,0 +1,84 @@
+// The draft, and everything that the player can do to it.
+import random
+import storage
+import ./play
+import ./rules/board { Board, Columns, Piece, Rows }
+import ./rules/draft { Draft }
+import ./rules/grid { Direction, Spot }
+import ./store
+
+const draft_key = "draft"
+
+var draft = Draft(stored_board() else Board.blank())
+
+pub var cursor = Spot { x: 0, y: 0 }
+
+// The way that a letter moves the cursor, which is east or south.
+pub var typing = Direction.east
+
+// What a press puts on a square. With none it only moves the cursor, ready for a letter.
+pub var brush: Piece? = none
+
+pub live drawn = @draft.board
+pub live can_undo = @draft.can_undo()
+
+// There's one draft, so every tab follows it, and none can save an old one over newer work.
+live other_tabs = storage.watch(draft_key, on.outside_change: catch_up())
+
+fn stored_board() -> Board? { Board.from_code(try store.get(draft_key)) }
+
+fn catch_up() {
+  @draft.change(stored_board() else return)
+  move_to(@cursor)
+}
+
+fn change(next: Board) {
+  @draft.change(next)
+  keep()
+}
+
+fn keep() {
+  store.set(draft_key, @drawn.code())
+  move_to(@cursor)
+}
+
+// The cursor stops at the edge.
+fn move_to(spot: Spot) {
+  @cursor = Spot { x: spot.x.clamp(0, @drawn.width() - 1), y: spot.y.clamp(0, @drawn.height() - 1) }
+}
+
+pub fn open() { play.draw() }
+
+pub fn move(direction: Direction) { move_to(@cursor.toward(direction, 1)) }
+pub fn set_typing(direction: Direction) { @typing = direction }
+pub fn set_brush(piece: Piece?) { @brush = piece }
+
+pub fn press_square(spot: Spot) {
+  move_to(spot)
+  if @brush is some(piece) { place(piece) }
+}
+
+pub fn place(piece: Piece) {
+  change(@drawn.with_piece(@cursor, piece))
+  if piece is :letter(_) {
+    @brush = none
+    move(@typing)
+  }
+}
+
+pub fn resize(width: Columns, height: Rows) { change(@drawn.resized(width, height)) }
+
+pub fn fill() {
+  var rng = random.new(Random.below(1 << 30))
+  change(@drawn.filled(edit rng))
+}
+
+pub fn clear() {
+  change(Board.blank())
+  move_to(Spot { x: 0, y: 0 })
+}
+
+pub fn undo() {
+  @draft.undo()
+  keep()
+}
