@@ -108,7 +108,7 @@ h2 { margin: 0; font: 700 1.5rem var(--font-heading); }
 .jaws { display: grid; gap: 0.75rem; padding-top: 1rem; border-top: 1px solid var(--rim); }
 .jaws [role="status"] { min-height: 3em; line-height: 1.5; text-align: center; }
 .jaws .ready { color: var(--leaf); }
-.jaws .stuck { color: #ff9a90; }
+.jaws .stuck, .trial .stuck, .share [role="alert"] { color: #ff9a90; }
 
 .compass { display: flex; align-items: center; gap: 0.4rem; }
 .compass .eyebrow { margin-right: 0.5rem; }
@@ -151,7 +151,7 @@ button.big { height: 3rem; font: 700 1.2rem var(--font-heading); }
 button.big:enabled { background: var(--leaf); color: var(--ink); }
 button.big:disabled { background: var(--rim); color: var(--cream); }
 
-.tools { display: flex; }
+.tools { display: flex; flex-wrap: wrap; }
 .tools button { flex: 1; }
 
 .unsaved { color: #ff9a90; font-size: 0.85rem; text-align: center; }
@@ -204,7 +204,10 @@ button.big:disabled { background: var(--rim); color: var(--cream); }
 /* Drawing a level */
 
 .editor { gap: 0.75rem; }
-.editor [role="status"] { font-size: 0.9rem; line-height: 1.3; }
+
+.trial { display: flex; align-items: center; gap: 0.4rem; }
+.trial > p { flex: 1; font-size: 0.9rem; line-height: 1.2; }
+.trial > button, .trial > button.big { height: 2.5rem; }
 
 .brushes { display: grid; grid-template-columns: repeat(5, minmax(0, 1fr)); gap: 0.2rem; }
 
@@ -230,6 +233,13 @@ button.big:disabled { background: var(--rim); color: var(--cream); }
 .sizes { display: flex; justify-content: center; gap: 1rem; }
 .sizes label { display: flex; align-items: center; gap: 0.5rem; }
 .sizes select { width: auto; }
+
+.share { display: grid; grid-template-columns: minmax(0, 1fr); gap: 0.5rem; }
+.share form { display: grid; grid-template-columns: minmax(0, 1fr) auto; gap: 0.4rem; }
+.share form > * { margin: 0; }
+.share form p { grid-column: 1 / -1; }
+.named { display: flex; align-items: center; justify-content: center; gap: 0.5rem; }
+.named h3 { margin: 0; overflow: hidden; color: var(--amber); font-size: 1.1rem; }
 
 /* Dialogs */
 
@@ -272,7 +282,7 @@ dialog .shortcuts { min-width: 13.5rem; }
 .choice .under-way { color: var(--leaf); font-size: 0.75rem; }
 .choice b { font: 700 1.25rem var(--font-heading); }
 
-dialog.confirm { width: 26rem; overflow-wrap: anywhere; }
+dialog.confirm, dialog.sharing { width: 26rem; overflow-wrap: anywhere; }
 
 .made { display: grid; gap: 0.5rem; padding: 0; list-style: none; outline: none; }
 .made:empty { display: none; }
@@ -307,7 +317,6 @@ dialog.confirm { width: 26rem; overflow-wrap: anywhere; }
   .compass .eyebrow { display: none; }
   .word { font-size: 1.15rem; }
   .tile { flex: 0 1 auto; min-width: 0; }
-  .tools { flex-wrap: wrap; }
   .game.drawing { grid-template-columns: minmax(0, 1fr) min(22rem, 50%); }
 }
 

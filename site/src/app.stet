@@ -13,6 +13,7 @@ import ./paint/scene { Scene }
 import ./play
 import ./progress
 import ./rules/attempt
+import ./rules/draft { Draft }
 import ./rules/game { Game }
 import ./rules/hints
 import ./rules/level { Level }
@@ -26,7 +27,7 @@ import ./views/backdrop { Backdrop }
 import ./views/board { Board, animate }
 import ./views/editor { Editor }
 import ./views/help { Help }
-import ./views/home { Home }
+import ./views/home { DraftHome, Home }
 import ./views/jaws { Jaws }
 import ./views/level_picker { LevelPicker }
 import ./views/panel { Heading, SaveWarning, Tools, WordsBitten }
@@ -41,6 +42,7 @@ claim never uses Game.bite except [
   Turn.bite,
   solver.shortest_route,
   hints.next_hint,
+  hints.shortcut,
   Level.checked,
   Made.checked,
   attempt.undo,
@@ -68,8 +70,9 @@ claim before shelf.remove(_) { dialog.confirm returned true }
 claim before kept.forget(_) { dialog.confirm returned true }
 claim before progress.forget(_) { dialog.confirm returned true }
 
-// Nor can a handler move the ant by starting a new game on the same ground.
-claim never uses Game.start except [WrittenLevel.checked, daily.level_on, Made.checked]
+// Nor can a handler move the ant by starting a new game on the same ground. A try starts one on the
+// draft, where nothing is kept or counted.
+claim never uses Game.start except [WrittenLevel.checked, daily.level_on, Made.checked, workshop.try_it, Draft.shortcut]
 
 // The one search that never gives up is kept from the boards that players draw.
 claim never uses solver.shortest_route except [daily.level_on]
@@ -125,9 +128,15 @@ view Playing(on.browse) {
   <Board/>
 
   // The key scrolls the panel back to its controls for each level.
-  <div class="panel" key={play.level.id}>
+  <div class="panel" key={play.level?.id else ""}>
     <Heading/>
-    if play.is_home { <Home on.browse={on.browse()}/> } else { <Jaws/> }
+    if not play.is_home {
+      <Jaws/>
+    } else if play.level is some(puzzle) {
+      <Home puzzle={puzzle} on.browse={on.browse()}/>
+    } else {
+      <DraftHome/>
+    }
     <Tools/>
     <SaveWarning/>
     <WordsBitten/>

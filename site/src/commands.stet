@@ -37,6 +37,7 @@ fn is_enter_for_button() -> Bool {
 
 pub fn press(event: KeyEvent) {
   note_tab(event)
+  if event.in_text_field { return }
   if event.key == "Enter" and is_enter_for_button() { return }
   if @listener.press(event, all) is some(chosen) {
     // Each hint costs stars, so each takes a press of its own.

@@ -1,4 +1,4 @@
-// The level that's being played, and everything that the player can do in it.
+// The level that's being played, or the draft that's being tried, and everything that the player can do in it.
 import ./kept
 import ./levels/campaign
 import ./paint/flight { Flight }
@@ -17,12 +17,17 @@ import ./rules/turn { Turn }
 import ./shelf
 import ./sound
 
-pub var level = kept.last_open() else next_to_play()
+// A draft that's being tried is no level yet, so nothing can be kept or counted for it.
+type Activity = playing(Level) | drawing | trying
 
-pub var is_drawing = kept.was_drawing()
+var first_level = kept.last_open() else next_to_play()
+var activity = if kept.was_drawing() { Activity.drawing } else { Activity.playing(@first_level) }
 
-var turn = first_turn(kept.attempt_on(@level).game)
-var hint_tally = kept.attempt_on(@level).hints
+// The game before its first bite.
+pub var start = @first_level.start
+
+var turn = first_turn(kept.attempt_on(@first_level).game)
+var hint_tally = kept.attempt_on(@first_level).hints
 
 // A letter that was just typed, but isn't among those ahead.
 pub var missed_letter: u8? = none
@@ -33,6 +38,10 @@ pub var flight: Flight? = none
 // What the player has been told about this position.
 pub var hint: Hint? = none
 
+pub live level = if @activity is :playing(puzzle) { some(puzzle) } else { none }
+pub live chapter = if @level is some(puzzle) { campaign.chapter_of(puzzle.id) } else { none }
+pub live is_drawing = @activity is :drawing
+pub live is_trying = @activity is :trying
 pub live game = @turn.game
 pub live aim = @turn.aim
 pub live is_shown = @turn.is_shown()
@@ -49,11 +58,13 @@ pub live is_stuck = not @is_won and solver.safe_bites(@game, :whole_list).is_emp
 // A flight hides the preview, so none may be shown while a word is being spelled.
 tested claim @flight is none or @aim.picks.is_empty()
 
-task note_first_level { kept.set_last_open(@level.id) }
+task note_first_level {
+  if @level is some(puzzle) { kept.set_last_open(puzzle.id) }
+}
 
 // Otherwise the next move would keep its bites and hints again. Another tab may have removed it.
 task leave_removed_level {
-  run while not @is_drawing and made.is_made(@level.id) and shelf.find(@level.id) is none
+  run while @level is some(puzzle) and made.is_made(puzzle.id) and shelf.find(puzzle.id) is none
 
   open(next_to_play())
 }
@@ -83,8 +94,9 @@ fn move_to(next: Turn) {
 }
 
 fn keep() {
-  kept.save(@level, Attempt { game: @game, hints: @hint_tally })
-  kept.set_last_open(if @is_won { none } else { @level.id })
+  puzzle = @level else return
+  kept.save(puzzle, Attempt { game: @game, hints: @hint_tally })
+  kept.set_last_open(if @is_won { none } else { puzzle.id })
 }
 
 pub fn mark_shown() { @turn.mark_shown() }
@@ -125,7 +137,7 @@ pub fn take_bite() {
   if not next.bite() { return }
   jump = Flight { before: @game, aim: @aim, landing: next.game.ant }
   move_to(next)
-  if @is_won { progress.record(@level, @stars) }
+  if @is_won and @level is some(puzzle) { progress.record(puzzle, @stars) }
   sound.snap(@is_won)
   if not prefers_stillness() { fly(jump) }
 }
@@ -137,10 +149,10 @@ action fly(jump: Flight) {
   restart if running
 
   @flight = jump
-  start = await Window.next_frame()
+  takeoff = await Window.next_frame()
   loop {
     now = await Window.next_frame()
-    share = (now - start) / 1000.0 / jump.seconds()
+    share = (now - takeoff) / 1000.0 / jump.seconds()
     if share < 1.0 and edit @flight is some(shown) { shown.progress = share } else { break }
   }
 
@@ -149,12 +161,12 @@ action fly(jump: Flight) {
 
 pub fn undo_bite() {
   facing = @game.bites.last()?.facing else return
-  move_to(Turn(attempt.undo(@level, @game), facing))
+  move_to(Turn(attempt.undo(@start, @game), facing))
 }
 
 pub fn take_hint() {
-  if @is_won { return }
-  next = hints.next_hint(@level.start, @game, @hint)
+  if @is_won or @is_trying { return }
+  next = hints.next_hint(@start, @game, @hint)
   @hint = next
   @hint_tally.note(@game.bites, next)
   keep()
@@ -170,22 +182,28 @@ pub fn take_hint() {
 
 // This isn't a move, so it saves no attempt over one that another tab is making.
 pub fn open(puzzle: Level) {
-  resumed = kept.attempt_on(puzzle)
-  @level = puzzle
+  begin(:playing(puzzle), puzzle.start, kept.attempt_on(puzzle))
+  kept.set_last_open(puzzle.id)
+}
+
+pub fn try_out(draft: Game) { begin(:trying, draft, Attempt { game: draft, hints: Tally() }) }
+
+fn begin(next: Activity, from: Game, resumed: Attempt) {
+  set_activity(next)
+  @start = from
   set_turn(first_turn(resumed.game))
   @hint_tally = resumed.hints
   @hint = none
-  @is_drawing = false
-  kept.set_last_open(puzzle.id)
-  kept.set_drawing(false)
 }
 
-pub fn draw() {
-  @is_drawing = true
-  kept.set_drawing(true)
+pub fn draw() { set_activity(:drawing) }
+
+fn set_activity(next: Activity) {
+  @activity = next
+  kept.set_drawing(@level is none)
 }
 
 pub fn restart() {
   if @is_won { @hint_tally = Tally() }
-  move_to(first_turn(@level.start))
+  move_to(first_turn(@start))
 }

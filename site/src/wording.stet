@@ -3,7 +3,7 @@ import ./rules/aim { Aim }
 import ./rules/board { Board, Piece }
 import ./rules/game { Game, Hazard }
 import ./rules/grid { Spot }
-import ./rules/hints { Hint }
+import ./rules/hints { Hint, Shortcut }
 
 table place_of(hazard: Hazard) -> Str {
   :edge   => "outside the clearing"
@@ -69,4 +69,18 @@ pub fn name_of(piece: Piece) -> Text {
 pub fn describe_square(drawn: Board, spot: Spot) -> Text {
   piece = drawn.at(spot) else panic("the cursor is off the board")
   "Column {spot.x + 1}, row {spot.y + 1}: {name_of(piece)}"
+}
+
+pub fn describe_needs(drawn: Board) -> Text {
+  needs: List<(Piece, Text)> = [(:ant, "an ant"), (:nest, "a nest")]
+  missing = needs.filter(((piece, _)) => not drawn.has(piece)).map(((_, name)) => name)
+  "It needs {missing.join(" and ")}."
+}
+
+pub fn describe_par(par: Int, shortcut: Shortcut) -> Text {
+  match shortcut {
+    :found(bites) => "Par is {par}, but there's a way in {bites.with_noun("bite", "bites")}."
+    :impossible => "Par is {par}, and there's no shorter way."
+    :unsure => "Par is {par}. I can't tell whether there's a shorter way."
+  }
 }

@@ -5,6 +5,8 @@ import ./play
 import ./rules/board { Board, Columns, Piece, Rows }
 import ./rules/draft { Draft }
 import ./rules/grid { Direction, Spot }
+import ./rules/hints { Shortcut }
+import ./shelf
 import ./store
 
 const draft_key = "draft"
@@ -19,11 +21,23 @@ pub var typing = Direction.east
 // What a press puts on a square. With none it only moves the cursor, ready for a letter.
 pub var brush: Piece? = none
 
+// Whether Try it has been refused since the last change or move.
+pub var was_refused = false
+
 pub live drawn = @draft.board
+pub live par = @draft.way_home?.size
+pub live named = @draft.named
 pub live can_undo = @draft.can_undo()
 
-// There's one draft, so every tab follows it, and none can save an old one over newer work.
-live other_tabs = storage.watch(draft_key, on.outside_change: catch_up())
+// There's one draft, so every tab follows it, and none can save an old one over newer work. A try
+// goes on with the board that it began with.
+live other_tabs = storage.watch(draft_key, on.outside_change: if not play.is_trying { catch_up() })
+
+task note_home {
+  run while play.is_trying and play.is_won
+
+  @draft.note_home(play.game.bites)
+}
 
 fn stored_board() -> Board? { Board.from_code(try store.get(draft_key)) }
 
@@ -44,10 +58,14 @@ fn keep() {
 
 // The cursor stops at the edge.
 fn move_to(spot: Spot) {
+  @was_refused = false
   @cursor = Spot { x: spot.x.clamp(0, @drawn.width() - 1), y: spot.y.clamp(0, @drawn.height() - 1) }
 }
 
-pub fn open() { play.draw() }
+pub fn open() {
+  catch_up()
+  play.draw()
+}
 
 pub fn move(direction: Direction) { move_to(@cursor.toward(direction, 1)) }
 pub fn set_typing(direction: Direction) { @typing = direction }
@@ -81,4 +99,15 @@ pub fn clear() {
 pub fn undo() {
   @draft.undo()
   keep()
+}
+
+pub fn try_it() {
+  if @drawn.start() is some(game) { play.try_out(game) } else { @was_refused = true }
+}
+
+pub fn shortcut() -> Shortcut? { @draft.shortcut() }
+
+pub fn name_level(name: Str) {
+  @draft.name(name)
+  shelf.add(@named else panic("a way home that was just played makes no level"))
 }

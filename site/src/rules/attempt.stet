@@ -47,15 +47,15 @@ pub proof fn comes_back(level: Level, route: [Bite], left: Attempt) {
 }
 
 // The game as it was before its last bite.
-pub fn undo(level: Level, game: Game) -> Game {
+pub fn undo(start: Game, game: Game) -> Game {
   require not game.bites.is_empty()
 
-  level.start.after(game.bites[..game.bites.size - 1]) else panic("a game's own bites were refused")
+  start.after(game.bites[..game.bites.size - 1]) else panic("a game's own bites were refused")
 }
 
 // Undo gives back just the game that the last bite was taken in.
-pub proof fn undoes(level: Level, route: [Bite], before: Game, bite: Bite, after: Game) {
-  require level.start.bites.is_empty(), level.start.after(route) == before
+pub proof fn undoes(start: Game, route: [Bite], before: Game, bite: Bite, after: Game) {
+  require start.bites.is_empty(), start.after(route) == before
   require before.after([bite]) == after
-  claim undo(level, after) == before
+  claim undo(start, after) == before
 }

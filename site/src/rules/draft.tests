@@ -1,4 +1,6 @@
+import ./board { board_of, hop }
 import ./grid { Spot }
+import ./made { route_of }
 
 test "Undo goes back through every change, however many, and skips what changed nothing" {
   var draft = Draft(Board.blank()), earlier = List<Board>()
@@ -15,4 +17,19 @@ test "Undo goes back through every change, however many, and skips what changed 
   }
 
   expect not draft.can_undo()
+}
+
+test "a change takes the link away, even if it's undone, until the ant gets home again" {
+  var draft = Draft(board_of(hop))
+  draft.name("Hop")
+  expect draft.named is none
+  draft.note_home(route_of("west ANT"))
+  draft.name("Hop")
+  draft.change(board_of(hop))
+  expect draft.named?.level.par() == 1
+
+  draft.change(draft.board.with_piece(Spot { x: 0, y: 0 }, :puddle))
+  draft.undo()
+  draft.name("Hop")
+  expect draft.board == board_of(hop) and draft.named is none
 }

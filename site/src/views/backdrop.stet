@@ -1,5 +1,4 @@
 import browser
-import ../levels/campaign
 import ../paint/undergrowth
 import ../play
 
@@ -7,7 +6,7 @@ const default_hue = 55.0
 
 // This has a canvas of its own, since it only changes with the chapter or the window's size.
 pub view Backdrop() {
-  live hue = campaign.chapter_of(play.level.id)?.hue else default_hue
+  live hue = play.chapter?.hue else default_hue
 
   <canvas
     class="backdrop"

@@ -11,7 +11,7 @@ pub fn animate(canvas: HTMLCanvasElement) {
   pen = canvas.get_context("2d") else return
   loop {
     now = await Window.next_frame()
-    seed_count = play.level.start.seeds.size
+    seed_count = play.start.seeds.size
     frame = Scene { game: play.game, aim: play.aim, flight: play.flight, seed_count }
     frame.draw(pen, if play.prefers_stillness() { 0.0 } else { now / 1000.0 })
     if not play.is_shown { play.mark_shown() }

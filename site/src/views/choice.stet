@@ -6,7 +6,7 @@ import ./stars { StarRow }
 pub view Choice(id: Str, name: Str, number: Int? = none, is_under_way: Bool, on.choose) {
   <button
     class="plain choice"
-    aria-current={not play.is_drawing and id == play.level.id}
+    aria-current={play.level?.id == id}
     on.click={on.choose()}
   >
     if number is some(shown) { <b>"{shown}"</b> }

@@ -1,6 +1,7 @@
 // The screen on which a level is drawn.
 import browser
 import icons { Icon }
+import widgets/dialog
 import ../paint/camera { Camera }
 import ../paint/sketch
 import ../play
@@ -9,6 +10,7 @@ import ../rules/grid { Direction, Spot }
 import ../wording
 import ../workshop
 import ./panel { SaveWarning }
+import ./share { Share }
 
 const pieces: List<Piece> = [:moss, :puddle, :hole, :spider, :toad, :seed, :nest, :ant]
 
@@ -19,12 +21,12 @@ pub view Editor() {
       <h2>"Make a level"</h2>
       <p class="tip">
         "Choose a piece and press a square, or move with the arrow keys and type. "
-        "The keys 1 to 8 put down moss, a puddle and so on."
+        "The keys 1 to 8 put down moss, a puddle and so on. Try it, and get home, to have a link."
       </p>
     </section>
     <Brushes/>
     <Keypad/>
-    <p role="status">{wording.describe_square(workshop.drawn, workshop.cursor)}</p>
+    <Trial/>
     <SaveWarning/>
     <Tools/>
     <Sizes/>
@@ -106,6 +108,35 @@ view Keypad() {
         {label}
       </button>
     }
+  </div>
+}
+
+view Trial() {
+  var is_sharing = false
+
+  <div class="trial">
+    <p role="status" class.stuck={workshop.was_refused}>
+      if workshop.was_refused {
+        {wording.describe_needs(workshop.drawn)}
+      } else {
+        {wording.describe_square(workshop.drawn, workshop.cursor)}
+      }
+    </p>
+    if workshop.par is some(par) {
+      <button on.click={@is_sharing = true}>"Share"</button>
+      if @is_sharing {
+        <dialog.Dialog class="sharing" aria-label="Share your level" on.close={@is_sharing = false}>
+          <header>
+            <h2>"Share your level"</h2>
+            <button class="ghost icon" aria-label="Close" on.click={@is_sharing = false}>
+              <Icon name={icons.x}/>
+            </button>
+          </header>
+          <Share par={par}/>
+        </dialog.Dialog>
+      }
+    }
+    <button class="primary big" on.click={workshop.try_it()}>"Try it"</button>
   </div>
 }
 

@@ -8,8 +8,11 @@ live status = if play.flight is not none {
   "Snap!"
 } else if play.hint is some(hint) and play.word.is_empty() and play.missed_letter is none {
   wording.describe_hint(hint)
-} else if play.is_stuck {
+} else if play.is_stuck and not play.game.bites.is_empty() {
   "No word is safe to bite from here. Undo, and try another way."
+} else if play.is_stuck and play.word.is_empty() {
+  // Only a draft can be stuck from the start, and its maker needs to see why a word is refused.
+  "No word is safe to bite from here. Spell one to see why."
 } else if play.missed_letter is some(letter) {
   missed = "There's no {Char(letter)} left in the letters ahead."
   if play.is_ready { "{missed} {wording.describe_aim(play.aim, play.game)}" } else { missed }

@@ -44,7 +44,7 @@ pub view LevelPicker(on.close) {
     </header>
     <h3 class="eyebrow">"Your own, and one new every day"</h3>
     <div class="choices fresh">
-      <button class="plain choice" aria-current={play.is_drawing} on.click={make()}>
+      <button class="plain choice" aria-current={play.level is none} on.click={make()}>
         <Icon name={icons.pencil}/>"Make a level"
       </button>
       for day in @days key day {
