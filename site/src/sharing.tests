@@ -1,6 +1,7 @@
 // Trying a draft, naming it, and sending its link to another browser.
 import test_tabs { BrowserTab, css, role }
 import ./helpers { bite, choose, level_name, open_game, shelved, shown_link, status, tally }
+import ./links { link_to }
 import ./rules/board { detour, hop, map_of }
 import ./rules/link
 import ./rules/made { long_way, longest_emoji, route_of }
@@ -194,4 +195,17 @@ test "if the browser won't save, a level still gets a link" {
   try_route(tab, "west ANT")
   expect board_in(name_it(tab, "Hop")) == hop and tab.is_visible(css(".unsaved"))
   expect shelved(tab) == ["Hop"]
+}
+
+test "a copy replaces the draft, which Undo brings back, and leaves its level as it was" {
+  tab = open_editor(hop)
+  tab.visit(link_to("Detour", detour, long_way))
+  bite(tab, "up", "GO")
+  for button in ["Levels", "Edit a copy"] { tab.click(button) }
+  expect saved_draft(tab) == detour and not has_link(tab)
+  tab.press("q")
+  _ = share(tab, "west ANT", "Detour")
+  expect shelved(tab) == ["Detour", "Detour Under way"]
+  for _ in 0..2 { tab.click("Undo") }
+  expect saved_draft(tab) == hop
 }

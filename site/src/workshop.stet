@@ -67,6 +67,11 @@ pub fn open() {
   play.draw()
 }
 
+pub fn open_copy(original: Board) {
+  open()
+  change(original)
+}
+
 pub fn move(direction: Direction) { move_to(@cursor.toward(direction, 1)) }
 pub fn set_typing(direction: Direction) { @typing = direction }
 pub fn set_brush(piece: Piece?) { @brush = piece }

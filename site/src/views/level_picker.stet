@@ -7,6 +7,7 @@ import ../levels/campaign
 import ../levels/daily
 import ../play
 import ../progress
+import ../rules/board { Board }
 import ../rules/level { Level }
 import ../workshop
 import ./choice { Choice }
@@ -31,6 +32,11 @@ pub view LevelPicker(on.close) {
 
   fn make() {
     workshop.open()
+    on.close()
+  }
+
+  fn remake(original: Board) {
+    workshop.open_copy(original)
     on.close()
   }
 
@@ -71,6 +77,6 @@ pub view LevelPicker(on.close) {
         }
       </div>
     }
-    <MadeList under_way={@under_way} on.choose={choose(value)}/>
+    <MadeList under_way={@under_way} on.choose={choose(value)} on.remake={remake(value)}/>
   </dialog.Dialog>
 }

@@ -4,6 +4,7 @@ import widgets/dialog
 import ../kept
 import ../links
 import ../progress
+import ../rules/board { Board }
 import ../rules/level { Level }
 import ../rules/made { Made }
 import ../shelf
@@ -21,7 +22,7 @@ action ask_to_remove(id: Text, name: Text) {
   }
 }
 
-pub view MadeList(under_way: [Text], on.choose: Level) {
+pub view MadeList(under_way: [Text], on.choose: Level, on.remake: Board) {
   <h3 class="eyebrow">"Made and shared"</h3>
   <ul class="made" tabindex="-1">
     for shared in shelf.levels key shared.level.id {
@@ -29,6 +30,7 @@ pub view MadeList(under_way: [Text], on.choose: Level) {
         shared={shared}
         is_under_way={under_way.has(shared.level.id)}
         on.choose={on.choose(shared.level)}
+        on.remake={on.remake(shared.board)}
       />
     }
   </ul>
@@ -37,7 +39,7 @@ pub view MadeList(under_way: [Text], on.choose: Level) {
   }
 }
 
-view Row(shared: Made, is_under_way: Bool, on.choose) {
+view Row(shared: Made, is_under_way: Bool, on.choose, on.remake) {
   var is_showing_link = false
   live name = shared.level.name
 
@@ -51,6 +53,7 @@ view Row(shared: Made, is_under_way: Bool, on.choose) {
       >
         <Icon name={icons.link}/>"Link"
       </button>
+      <button class="ghost" on.click={on.remake()}><Icon name={icons.pencil}/>"Edit a copy"</button>
       <button class="ghost" on.click={ask_to_remove(shared.level.id, @name)}>
         <Icon name={icons.trash}/>"Remove"
       </button>
