@@ -98,6 +98,7 @@ bdi { white-space: pre-wrap; overflow-wrap: anywhere; }
 
 .heading { display: grid; gap: 0.4rem; }
 h2 { margin: 0; font: 700 1.5rem var(--font-heading); }
+.heading h2 { max-height: 3.9em; overflow: clip; }
 .tip { color: var(--faded); font-size: 0.95rem; }
 .tally { display: flex; flex-wrap: wrap; gap: 0 1rem; margin: 0; padding: 0; list-style: none; }
 .tally li { margin: 0; }
@@ -395,17 +396,15 @@ dialog.confirm, dialog.sharing { width: 26rem; overflow-wrap: anywhere; }
   .rack { grid-column: span 2; gap: 0.3rem; height: 3.2rem; }
   .tile { width: min(3rem, 12.5vw); height: 2.8rem; font-size: 1.5rem; }
 
-  .editor .heading { display: contents; }
-  .editor h2 { order: -1; }
-  .editor .tip { order: 1; }
-  .drawing .stage { flex-basis: min(84vw, max(14rem, 100dvh - 21rem)); }
+  .editor .heading { order: 1; }
+  .drawing .stage { flex-basis: min(84vw, max(14rem, 100dvh - 22rem)); }
 }
 
 /* Wherever room is short, the pieces go in one row. */
 
 @media (width <= 52rem), (height <= 44rem) {
-  .brushes { grid-template-columns: repeat(9, minmax(0, 1fr)); gap: 0; }
-  .brushes button { font-size: 0.62rem; }
+  .brushes { display: flex; flex-wrap: wrap; gap: 0; }
+  .brushes button { flex: 1; font-size: 0.62rem; }
   .brushes canvas { width: 1.7rem; height: 1.7rem; }
 }
 

@@ -1,6 +1,11 @@
 import test_tabs { BrowserTab, css, open_blank_tab }
 import ./helpers { bite, choose, open_level, pass_days, spell, status }
 import ./levels/campaign
+import ./links { link_to }
+import ./rules/made { longest_emoji }
+import ./rules/model
+import ./sharing { name_it, try_route }
+import ./workshop { set_draft }
 
 with test_tabs
 
@@ -141,5 +146,64 @@ test "every level opens with no need to scroll, even if the last one was scrolle
     tab.press("?")
     expect shows_whole_bite(tab, width, height)
     tab.scroll_by(css(".jaws"), 0.0, 2000.0)
+  }
+}
+
+test "the level list opens with Make a level and today's trail in view" {
+  set_time_limit(5m)
+  tab = open_touch_screen()
+  tab.visit(link_to("Thicket", model.thicket, model.thicket_route))
+  for (width, height) in [(320, 480), (480, 320), (360, 640), (667, 375), (1280, 720)] {
+    tab.resize(width, height)
+    tab.click("Levels")
+    dialog = tab.bounding_box(css("dialog"))
+    for target in ["Make a level", css(".choice", showing: "Trail of 2027-03-01")] {
+      box = tab.bounding_box(target)
+      expect is_in_sight(tab, target, width, height)
+      expect box.y >= dialog.y and box.y + box.height <= dialog.y + dialog.height
+    }
+
+    expect not tab.overflows_horizontally(css("dialog"))
+    tab.click("Close")
+  }
+}
+
+test "a made level's name, however wide, pushes no control out of a sideways window" {
+  set_time_limit(5m)
+  name = each("W".repeat(30), "﷽".repeat(30), "a" + "\u{301}".repeat(500))
+  tab = open_touch_screen()
+  tab.visit(link_to(name, model.thicket, model.thicket_route))
+  bite(tab, "left", "AHA")
+  tab.press("?")
+  expect_fit_sideways(tab)
+  tab.resize(320, 480)
+  expect not tab.overflows_horizontally(css("html"))
+}
+
+test "on a phone either way round, the largest draft is drawn and tried with no scrolling" {
+  set_time_limit(5m)
+  (width, height) = each((360, 640), (390, 844), (667, 375), (844, 390))
+  tab = open_touch_screen()
+  tab.resize(width, height)
+  set_draft(tab, model.chessboard())
+  choose(tab, "Make a level")
+  for _ in 0..2 {
+    expect is_in_sight(
+      tab,
+      css("#board, .brushes button, .keypad button, .trial > *"),
+      width,
+      height,
+    )
+    expect not tab.overflows_horizontally(css("html, .trial, .brushes button, .keypad button"))
+    board = tab.bounding_box(css("#board"))
+    expect min(board.width, board.height) >= 280.0
+
+    try_route(tab, "west ONE")
+    test_tabs.wait(2s)
+    expect is_in_sight(tab, "Name", width, height)
+    _ = name_it(tab, longest_emoji.repeat(30))
+    expect is_in_sight(tab, "Copy", width, height)
+      and not tab.overflows_horizontally(css("html, .share"))
+    tab.click("Back to drawing")
   }
 }

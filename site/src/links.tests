@@ -7,7 +7,7 @@ import ./rules/model
 
 with test_tabs
 
-const refusal = "That link is damaged or cut short, so it can't be opened. Ask for it again."
+const refusal = "That link can't be opened. It's cut short or damaged, or its route doesn't get home."
 
 pub fn link_to(name: Str, map: Str, route: Str) -> Text {
   "/#{link.write(made_of(name, map, route))}"

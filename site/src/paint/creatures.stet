@@ -37,7 +37,7 @@ pub fn draw_ant(pen: Pen, pose: Pose, seconds: F64) {
     disc(pen, outline, 24.5, 7.5, 3.0)
   })
 
-  for seed in 0..pose.seeds { draw_load(pen, seed) }
+  for seed in 0..pose.seeds { draw_load(pen, F64(seed) * min(10.0, 40.0 / F64(pose.seeds))) }
 }
 
 fn limb(pen: Pen, color: Str, thickness: F64, joints: [(F64, F64)]) {
@@ -59,10 +59,10 @@ fn draw_jaw(pen: Pen, gape: F64) {
   pen.restore()
 }
 
-// The ant carries its seeds on its back.
-fn draw_load(pen: Pen, position: Int) {
+// The ant carries its seeds on its back, and packs them closer if there are many.
+fn draw_load(pen: Pen, offset: F64) {
   pen.save()
-  pen.translate(-22.0 - 10.0 * F64(position), 0)
+  pen.translate(-22.0 - offset, 0)
   pen.rotate(1.3)
   almond(pen, "#5a3708", 17.0, 13.0)
   almond(pen, "#ffd45e", 14.0, 10.0)

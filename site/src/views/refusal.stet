@@ -5,7 +5,7 @@ pub view Refusal() {
   if links.is_refused {
     <div class="refusal">
       <p role="alert">
-        "That link is damaged or cut short, so it can't be opened. Ask for it again."
+        "That link can't be opened. It's cut short or damaged, or its route doesn't get home."
       </p>
       <button class="ghost icon" aria-label="Dismiss" on.click={links.dismiss_refusal()}>
         <Icon name={icons.x}/>
