@@ -91,3 +91,14 @@ test "wherever a player gets to on a numbered level, the hint is sure" {
     games.append(model.next_games(game))
   }
 }
+
+test "wherever a player wanders on a board that's full of words, the hint is sure" {
+  first = read_map(model.chessboard()) else panic("the map can't be read")
+  for variety in 0..40 {
+    var rng = random.new(variety), game = copy first
+    while rng.choice(model.next_games(game)) is some(next) and not next.is_won() {
+      game = next
+      expect next_hint(first, game, none) != :unsure
+    }
+  }
+}

@@ -83,3 +83,18 @@ pub proof fn opens(name: Str, drawn: Board, route: [Stride], shared: Made) {
 
   codec.base64_round_trip(pack(shared), codec.base64_url_safe)
 }
+
+// Changing any one character of a link spoils it.
+pub proof fn refuses_a_change(text: [u8], damaged: [u8], at: Int, byte: u8) {
+  require unseal(text) is not none, 0 <= at < text.size, byte != text[at]
+  require damaged == text.with_item_at(at, byte)
+  claim unseal(damaged) is none
+
+  spec size = text.size - checksum_size
+  if at < size {
+    crc.crc32_shows_change(0, text[..size], at, byte)
+    prove damaged[..size] == text[..size].with_item_at(at, byte) and damaged[size..] == text[size..]
+  } else {
+    prove damaged[..size] == text[..size] and damaged[size..][at - size] != text[size..][at - size]
+  }
+}

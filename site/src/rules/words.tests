@@ -17,3 +17,6 @@ test "unscrambling prefers an everyday word" {
   expect unscramble("OPST") == "POST" and is_listed("OPTS")
   expect unscramble("XQZ") is none
 }
+
+// A link's route needs its words to stay listed, so the list may only grow.
+expect listed.size >= 7351
