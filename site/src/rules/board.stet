@@ -259,8 +259,6 @@ pub fn Board.from_code(code: Str) -> Board? {
 
 pub proof fn reads_back(board: Board) {
   claim Board.from_bytes(board.bytes()) == board and Board.from_code(board.code()) == board
-
-  codec.base64_round_trip(board.bytes(), codec.base64_url_safe)
 }
 
 // No two boards have the same bytes.
@@ -272,7 +270,6 @@ pub proof fn spells_one(bytes: [u8], one: Board, other: Board) {
     prove every x in 0..one.width() { one.rows[y][x] == other.rows[y][x] } by {
       spec i = y * one.width() + x
       prove i / one.width() == y and i % one.width() == x and i < bytes.size - 2
-      prove bytes[2 + i] == one.rows[y][x].symbol() and bytes[2 + i] == other.rows[y][x].symbol()
     }
   }
 }

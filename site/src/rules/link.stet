@@ -91,10 +91,5 @@ pub proof fn refuses_a_change(text: [u8], damaged: [u8], at: Int, byte: u8) {
   claim unseal(damaged) is none
 
   spec size = text.size - checksum_size
-  if at < size {
-    crc.crc32_shows_change(0, text[..size], at, byte)
-    prove damaged[..size] == text[..size].with_item_at(at, byte) and damaged[size..] == text[size..]
-  } else {
-    prove damaged[..size] == text[..size] and damaged[size..][at - size] != text[size..][at - size]
-  }
+  if at < size { crc.crc32_shows_change(0, text[..size], at, byte) }
 }

@@ -1,5 +1,4 @@
 // A level that a player made, which can't exist without a route that gets home on its very board.
-import codec
 import unicode
 import ./board { Board, is_start_of }
 import ./game { Bite, Game }
@@ -81,9 +80,5 @@ pub proof fn is_known_by_its_board(one: Board, other: Board) {
   claim (id_of(one) == id_of(other)) == (one == other)
   claim is_made(id_of(one))
 
-  codec.base64_round_trip(one.bytes(), codec.base64_url_safe)
-  codec.base64_round_trip(other.bytes(), codec.base64_url_safe)
-  prove id_of(one)[id_prefix.size..] == one.code()
-  prove id_of(other)[id_prefix.size..] == other.code()
   if one.bytes() == other.bytes() { board.spells_one(one.bytes(), one, other) }
 }
