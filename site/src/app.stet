@@ -72,7 +72,13 @@ claim before progress.forget(_) { dialog.confirm returned true }
 
 // Nor can a handler move the ant by starting a new game on the same ground. A try starts one on the
 // draft, where nothing is kept or counted.
-claim never uses Game.start except [WrittenLevel.checked, daily.level_on, Made.checked, workshop.try_it, Draft.shortcut]
+claim never uses Game.start except [
+  WrittenLevel.checked,
+  daily.level_on,
+  Made.checked,
+  workshop.try_it,
+  Draft.shortcut,
+]
 
 // The one search that never gives up is kept from the boards that players draw.
 claim never uses solver.shortest_route except [daily.level_on]

@@ -7,7 +7,8 @@ import ./rules/model
 
 with test_tabs
 
-const refusal = "That link can't be opened. It's cut short or damaged, or its route doesn't get home."
+const refusal =
+  "That link can't be opened. It's cut short or damaged, or its route doesn't get home."
 
 pub fn link_to(name: Str, map: Str, route: Str) -> Text {
   "/#{link.write(made_of(name, map, route))}"

@@ -1,4 +1,5 @@
-// The level that's being played, or the draft that's being tried, and everything that the player can do in it.
+// The level that's being played, or the draft that's being tried, and everything that the player
+// can do in it.
 import ./kept
 import ./levels/campaign
 import ./paint/flight { Flight }
@@ -186,7 +187,9 @@ pub fn open(puzzle: Level) {
   kept.set_last_open(puzzle.id)
 }
 
-pub fn try_out(draft: Game) { begin(:trying, draft, Attempt { game: draft, hints: Tally() }) }
+pub fn try_out(draft: Game) {
+  begin(:trying, draft, Attempt { game: draft, hints: Tally() })
+}
 
 fn begin(next: Activity, from: Game, resumed: Attempt) {
   set_activity(next)

@@ -37,7 +37,9 @@ pub fn draw_ant(pen: Pen, pose: Pose, seconds: F64) {
     disc(pen, outline, 24.5, 7.5, 3.0)
   })
 
-  for seed in 0..pose.seeds { draw_load(pen, F64(seed) * min(10.0, 40.0 / F64(pose.seeds))) }
+  for seed in 0..pose.seeds {
+    draw_load(pen, F64(seed) * min(10.0, 40.0 / F64(pose.seeds)))
+  }
 }
 
 fn limb(pen: Pen, color: Str, thickness: F64, joints: [(F64, F64)]) {

@@ -39,7 +39,9 @@ pub view Tools() {
       <Icon name={icons.rotate_ccw}/>"Restart"
     </button>
     if play.is_trying {
-      <button class="ghost" on.click={workshop.open()}><Icon name={icons.pencil}/>"Back to drawing"</button>
+      <button class="ghost" on.click={workshop.open()}>
+        <Icon name={icons.pencil}/>"Back to drawing"
+      </button>
     } else {
       <button class="ghost" disabled={play.is_won} on.click={play.take_hint()}>
         <Icon name={icons.lightbulb}/>"Hint"

@@ -30,7 +30,11 @@ view Naming(on.named) {
 
   fn submit() {
     trimmed = unicode.trim(@name)
-    if not made.is_name(trimmed) { @was_refused = true; return }
+    if not made.is_name(trimmed) {
+      @was_refused = true
+      return
+    }
+
     workshop.name_level(trimmed)
     on.named()
   }
@@ -38,6 +42,8 @@ view Naming(on.named) {
   <form on.submit={submit()}>
     <input aria-label="Name" placeholder="Name your level" dir="auto" autofocus value={edit @name}/>
     <button class="primary">"Get link"</button>
-    if @was_refused { <p role="alert">"A name has 1 to {made.longest_name} characters."</p> }
+    if @was_refused {
+      <p role="alert">"A name has 1 to {made.longest_name} characters."</p>
+    }
   </form>
 }
