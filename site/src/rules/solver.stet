@@ -61,7 +61,7 @@ fn is_better(lead: Lead, other: Lead) -> Bool {
 pub data Effort { left: Int }
 pub data GaveUp {}
 
-// This takes about a third of a second on a laptop, which leaves room for a slow phone.
+// This takes about a third of a second on a computer, which leaves room for a slow phone.
 pub const patience = Effort { left: 100_000 }
 
 // Making the largest chart takes about as long as trying this many bites.
