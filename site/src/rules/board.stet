@@ -2,7 +2,7 @@
 import codec
 import random { Rng }
 import ./game { Game }
-import ./grid { Spot }
+import ./grid { Direction, Spot }
 import ./ground { Ground, Letter, Square }
 import ./words
 
@@ -90,6 +90,40 @@ pub fn Board.resized(self, width: Columns, height: Rows) -> Board {
   Board {
     rows: List.filled_by(height, y => List.filled_by(width, x => @at(Spot { x, y }) else :moss)),
   }
+}
+
+// Every piece moves one square, and what goes off one edge comes back at the opposite one.
+pub fn Board.slid(self, direction: Direction) -> Board {
+  claim result.width() == @width() and result.height() == @height()
+  claim every spot: Spot {
+    @at(spot) is none or result.at(slides_to(self, spot, direction)) == @at(spot)
+  }
+
+  (width, height) = (@width(), @height())
+  Board {
+    rows: List.filled_by(height, y => List.filled_by(width, x => {
+      @rows[wrapped(y - direction.dy, height)][wrapped(x - direction.dx, width)]
+    })),
+  }
+}
+
+// The place is at most one square beyond either end.
+fn wrapped(place: Int, size: Int) -> Int {
+  if place < 0 { size - 1 } else if place == size { 0 } else { place }
+}
+
+spec fn slides_to(board: Board, spot: Spot, direction: Direction) -> Spot {
+  match direction {
+    :north => Spot { ..spot, y: if spot.y == 0 { board.height() - 1 } else { spot.y - 1 } }
+    :east => Spot { ..spot, x: if spot.x == board.width() - 1 { 0 } else { spot.x + 1 } }
+    :south => Spot { ..spot, y: if spot.y == board.height() - 1 { 0 } else { spot.y + 1 } }
+    :west => Spot { ..spot, x: if spot.x == 0 { board.width() - 1 } else { spot.x - 1 } }
+  }
+}
+
+// A slide loses nothing, since the opposite one brings back the same board.
+pub proof fn slides_back(board: Board, direction: Direction) {
+  claim board.slid(direction).slid(direction.opposite()) == board
 }
 
 // Each letter comes up about as often as it does in the everyday words, and none is left out.

@@ -51,6 +51,17 @@ test "resizing cuts, or adds moss, at the right and the bottom" {
     == ". . . O . .\n. . . G . .\nT A N @ ~ ."
 }
 
+test "a slide moves every piece one square, and round to the opposite edge" {
+  (direction, map) = each(
+    (Direction.north, "_ # & *\n* ^ @ .\nA Z . ~"),
+    (Direction.east, "~ A Z .\n* _ # &\n. * ^ @"),
+    (Direction.south, "* ^ @ .\nA Z . ~\n_ # & *"),
+    (Direction.west, "Z . ~ A\n# & * _\n^ @ . *"),
+  )
+  expect map_of(board_of(everything).slid(direction)) == map
+  expect map_of(board_of(map).slid(direction.opposite())) == everything
+}
+
 test "Fill uses every letter, and the common ones most often" {
   var rng = random.new(1), letters = List<u8>()
   for _ in 0..300 { letters.extend(Board.blank().filled(edit rng).bytes()[2..]) }
