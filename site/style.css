@@ -231,6 +231,9 @@ button.big:disabled { background: var(--rim); color: var(--cream); }
 .keypad .way { grid-column: span 2; background: #2b2918; font-size: 0.8rem; }
 .keypad [aria-pressed="true"] { background: var(--cream); color: var(--ink); }
 
+.slides { display: flex; align-items: center; gap: 0.4rem; }
+.slides button { flex: 1; }
+
 .sizes { display: flex; justify-content: center; gap: 1rem; }
 .sizes label { display: flex; align-items: center; gap: 0.5rem; }
 .sizes select { width: auto; }

@@ -5,7 +5,7 @@ import ./rules/board { Piece }
 import ./rules/grid { Direction }
 import ./workshop
 
-pub type Action = move(Direction) | place(Piece) | switch_typing | undo
+pub type Action = move(Direction) | slide(Direction) | place(Piece) | switch_typing | undo
 
 // Some keyboards make the symbols hard to type, so each piece has a digit as well.
 pub const all: List<Command<Action>> = [
@@ -13,6 +13,10 @@ pub const all: List<Command<Action>> = [
   Command { id: Action.move(:east), label: "Move right", keys: "right" },
   Command { id: Action.move(:south), label: "Move down", keys: "down" },
   Command { id: Action.move(:west), label: "Move left", keys: "left" },
+  Command { id: Action.slide(:north), label: "Slide up", keys: "shift+up" },
+  Command { id: Action.slide(:east), label: "Slide right", keys: "shift+right" },
+  Command { id: Action.slide(:south), label: "Slide down", keys: "shift+down" },
+  Command { id: Action.slide(:west), label: "Slide left", keys: "shift+left" },
   Command { id: Action.switch_typing, label: "Type across or down", keys: "/" },
   Command { id: Action.place(:moss), label: "Moss (.)", keys: "1" },
   Command { id: Action.place(:puddle), label: "Puddle (~)", keys: "2" },
@@ -29,7 +33,11 @@ pub const all: List<Command<Action>> = [
 var listener = shortcuts.Listener()
 
 pub fn press(event: KeyEvent) {
-  if @listener.press(event, all) is some(chosen) {
+  // Columns and Rows are the only fields outside a dialog. They have no use for Shift with an arrow,
+  // and a slide often comes straight after a resize.
+  is_shifted_arrow = event.shift and event.key.starts_with("Arrow")
+  heard = KeyEvent { ..event, in_text_field: event.in_text_field and not is_shifted_arrow }
+  if @listener.press(heard, all) is some(chosen) {
     run(chosen)
   } else if piece_of(event) is some(piece) {
     workshop.place(piece)
@@ -49,6 +57,7 @@ fn piece_of(event: KeyEvent) -> Piece? {
 fn run(chosen: Action) {
   match chosen {
     :move(direction) => workshop.move(direction)
+    :slide(direction) => workshop.slide(direction)
     :place(piece) => workshop.place(piece)
     :switch_typing => workshop.set_typing(if workshop.typing == :east { :south } else { :east })
     :undo => workshop.undo()

@@ -91,6 +91,8 @@ pub fn place(piece: Piece) {
 
 pub fn resize(width: Columns, height: Rows) { change(@drawn.resized(width, height)) }
 
+pub fn slide(direction: Direction) { change(@drawn.slid(direction)) }
+
 pub fn fill() {
   var rng = random.new(Random.below(1 << 30))
   change(@drawn.filled(edit rng))

@@ -140,6 +140,97 @@ test "Undo takes back a whole resize, Fill or Clear" {
   expect saved_draft(tab) == hop
 }
 
+// Types a map from the top left corner, where the cursor has to be.
+pub fn type_map(tab: BrowserTab, map: Str) {
+  for y, line in map.lines() {
+    if y > 0 { press_keys(tab, "left ".repeat(line.size / 2 + 1) + "down") }
+    for symbol in line.words() {
+      tab.press(symbol.lower_ascii())
+      if symbol[0] is not 'A'..='Z' { tab.press("right") }
+    }
+  }
+}
+
+fn hop_in_row(row: Int) -> Text {
+  List
+    .filled_by(7, y => if y + 1 == row { ". T A N @ ~ ~ ^ ." } else { ". . . . . . . . ." })
+    .join("\n")
+}
+
+test "each slide is one change for Undo, unless it changes nothing, and outlasts a reload" {
+  set_time_limit(120s)
+  tab = open_editor()
+  tab.press("shift+right")
+  expect tab.is_disabled("Undo") and square(tab) == "Column 1, row 1: Moss"
+  type_map(tab, hop)
+  expect square(tab) == "Column 8, row 3: Moss"
+  press_keys(tab, "shift+right shift+down shift+down")
+  expect saved_draft(tab) == hop_in_row(4) and square(tab) == "Column 8, row 3: Moss"
+  tab.click("Undo")
+  expect saved_draft(tab) == hop_in_row(3) and square(tab) == "Column 8, row 3: Nest"
+  tab.reload()
+  press_keys(tab, "down down right")
+  expect saved_draft(tab) == hop_in_row(3) and square(tab) == "Column 2, row 3: T"
+}
+
+const abc = "A B C\nD E F\nG H I"
+
+test "what slides off one edge comes back at the other, by key or by button" {
+  tab = open_editor(small)
+  type_map(tab, abc)
+  tab.press("shift+left")
+  expect saved_draft(tab) == "B C A\nE F D\nH I G"
+  tab.press("shift+up")
+  expect saved_draft(tab) == "E F D\nH I G\nB C A"
+  for button in ["Slide right", "Slide down"] { tab.click(button) }
+  expect saved_draft(tab) == abc
+  for button in ["Slide left", "Slide up"] { tab.click(button) }
+  expect saved_draft(tab) == "E F D\nH I G\nB C A"
+}
+
+test "a slide leaves the cursor, the chosen piece and the way of typing" {
+  tab = open_editor(abc)
+  press_keys(tab, "right /")
+  tab.click("Toad")
+  tab.press("shift+down")
+  tab.click("Slide left")
+  expect square(tab) == "Column 2, row 1: I" and size(tab) == "3 by 3"
+  expect tab.texts(css(".editor [aria-pressed=true]")) == ["Toad", "Down"]
+}
+
+test "a slide can follow a resize straight away, to make room on the left" {
+  tab = open_editor(abc)
+  tab.press_in("Columns", "down")
+  tab.press("shift+right")
+  expect saved_draft(tab) == ". A B C\n. D E F\n. G H I"
+}
+
+test "nothing slides in a try, in a level or behind Help, which lists the keys" {
+  set_time_limit(120s)
+  tab = open_editor(hop)
+  tab.click("Try it")
+  tab.press("shift+down")
+  expect helpers.ant(tab).starts_with("The ant is in column 4, row 2,")
+  expect not tab.is_visible("Slide down")
+  tab.click("Back to drawing")
+  expect saved_draft(tab) == hop and tab.is_visible("Slide down")
+
+  choose(tab, "Packed Lunch")
+  before = helpers.ant(tab)
+  tab.press("shift+down")
+  expect helpers.ant(tab) == before and not tab.is_visible("Slide down")
+  choose(tab, "Make a level")
+  tab.click("Help")
+  tab.press("shift+down")
+  for way in ["up", "right", "down", "left"] { expect tab.has_text(css("dialog"), "Slide {way}") }
+  tab.click("Close")
+  expect saved_draft(tab) == hop
+
+  // The only change has been the one that brought Hop.
+  tab.click("Undo")
+  expect tab.is_disabled("Undo")
+}
+
 test "keys that are meant for a size or a dialog don't draw" {
   tab = open_editor(small)
   for key in ["5", "a", "down"] { tab.press_in("Rows", key) }

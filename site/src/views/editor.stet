@@ -14,6 +14,10 @@ import ./share { Share }
 
 const pieces: List<Piece> = [:moss, :puddle, :hole, :spider, :toad, :seed, :nest, :ant]
 
+const ways: List<(Direction, Text)> = [
+  (:west, "left"), (:north, "up"), (:south, "down"), (:east, "right"),
+]
+
 pub view Editor() {
   <Sheet/>
   <div class="panel editor">
@@ -27,6 +31,7 @@ pub view Editor() {
     <Brushes/>
     <Keypad/>
     <Trial/>
+    <Slides/>
     <SaveWarning/>
     <Tools/>
     <Sizes/>
@@ -137,6 +142,21 @@ view Trial() {
       }
     }
     <button class="primary big" on.click={workshop.try_it()}>"Try it"</button>
+  </div>
+}
+
+view Slides() {
+  <div class="slides" role="group" aria-label="Slide the whole drawing">
+    <span class="eyebrow">"Slide"</span>
+    for (direction, way) in ways key direction {
+      <button
+        class="icon face-{direction.name}"
+        aria-label="Slide {way}"
+        on.click={workshop.slide(direction)}
+      >
+        <Icon name={icons.arrow_up}/>
+      </button>
+    }
   </div>
 }
 
