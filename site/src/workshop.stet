@@ -9,6 +9,9 @@ import ./rules/hints { Shortcut }
 import ./shelf
 import ./store
 
+// Try it was refused, or a slide left the ant's last way home unplayable.
+pub type Trouble = incomplete | spoiled
+
 const draft_key = "draft"
 
 var draft = Draft(stored_board() else Board.blank())
@@ -21,11 +24,11 @@ pub var typing = Direction.east
 // What a press puts on a square. With none it only moves the cursor, ready for a letter.
 pub var brush: Piece? = none
 
-// Whether Try it has been refused since the last change or move.
-pub var was_refused = false
+// This lasts until the next change or move.
+pub var trouble: Trouble? = none
 
 pub live drawn = @draft.board
-pub live par = @draft.way_home?.size
+pub live par = @draft.way_home()?.size
 pub live named = @draft.named
 pub live can_undo = @draft.can_undo()
 
@@ -58,7 +61,7 @@ fn keep() {
 
 // The cursor stops at the edge.
 fn move_to(spot: Spot) {
-  @was_refused = false
+  @trouble = none
   @cursor = Spot { x: spot.x.clamp(0, @drawn.width() - 1), y: spot.y.clamp(0, @drawn.height() - 1) }
 }
 
@@ -91,7 +94,11 @@ pub fn place(piece: Piece) {
 
 pub fn resize(width: Columns, height: Rows) { change(@drawn.resized(width, height)) }
 
-pub fn slide(direction: Direction) { change(@drawn.slid(direction)) }
+pub fn slide(direction: Direction) {
+  @draft.slide(direction)
+  keep()
+  if @draft.route is not none and @par is none { @trouble = :spoiled }
+}
 
 pub fn fill() {
   var rng = random.new(Random.below(1 << 30))
@@ -109,12 +116,12 @@ pub fn undo() {
 }
 
 pub fn try_it() {
-  if @drawn.start() is some(game) { play.try_out(game) } else { @was_refused = true }
+  if @drawn.start() is some(game) { play.try_out(game) } else { @trouble = :incomplete }
 }
 
 pub fn shortcut() -> Shortcut? { @draft.shortcut() }
 
 pub fn name_level(name: Str) {
   @draft.name(name)
-  shelf.add(@named else panic("a way home that was just played makes no level"))
+  shelf.add(@named else panic("a way home that was offered makes no level"))
 }

@@ -1,8 +1,9 @@
 // The board that's being drawn, every earlier one since the page loaded, and whether the ant has
-// got home on it since it last changed.
+// got home on it since it last changed, other than by sliding.
 import extra/undo { History }
 import ./board { Board }
 import ./game { Bite }
+import ./grid { Direction }
 import ./hints { Shortcut }
 import ./made { Made }
 import ./tally { Stride }
@@ -10,14 +11,15 @@ import ./tally { Stride }
 pub type Draft {
   pub readonly board: Board,
   history: History<Board>,
-  pub readonly way_home: List<Stride>? = none,
+  // The way that the ant last got home, which a slide may since have spoiled.
+  pub readonly route: List<Stride>? = none,
   pub readonly named: Made? = none,
 }
-  // A draft only has a link to its own board, by the way that the ant last got home on it.
-  claim if @named is some(shared) { shared.board == @board and @way_home == shared.route }
+  // A draft only has a link to its own board, by the way that the ant last got home.
+  claim if @named is some(shared) { shared.board == @board and @route == shared.route }
 
 pub fn Draft.new(board: Board) -> Draft {
-  claim result.board == board and result.way_home is none
+  claim result.board == board and result.route is none
 
   Draft { board, history: History<Board>.new(max_steps: Size.max_items()) }
 }
@@ -25,42 +27,65 @@ pub fn Draft.new(board: Board) -> Draft {
 // Drawing what's already there is no change, so it leaves nothing to undo.
 pub fn Draft.change(edit self, next: Board) {
   claim @board == next
-  claim if next == old @board { identical(self, old self) } else { @way_home is none }
+  claim if next == old @board { identical(self, old self) } else { @route is none }
 
   if next == @board { return }
   @named = none
-  @way_home = none
+  @route = none
   @history.record(@board)
   @board = next
+}
+
+// The route is kept even if this slide spoils it, since the next one may mend it.
+pub fn Draft.slide(edit self, direction: Direction) {
+  claim @board == (old @board).slid(direction) and @route == old @route
+  claim if @board == old @board { identical(self, old self) } else { @named is none }
+
+  route = copy @route
+  @change(@board.slid(direction))
+  @route = route
+}
+
+// The route, if it gets home on the board as it now lies. A slide can put an edge across it, or
+// bring a predator round beside a landing.
+pub fn Draft.way_home(self) -> List<Stride>? {
+  claim result
+    == if @route is some(route) and made.gets_home(@board, route) { @route } else { none }
+
+  route = try @route
+  if made.gets_home(@board, route) { route } else { none }
 }
 
 pub fn Draft.can_undo(self) -> Bool { @history.can_undo() }
 
 pub fn Draft.undo(edit self) {
-  claim identical(self, old self) or @way_home is none
+  claim identical(self, old self) or @route is none
 
   if not @can_undo() { return }
   @named = none
-  @way_home = none
+  @route = none
   @history.undo(edit @board)
 }
 
 pub fn Draft.note_home(edit self, bites: [Bite]) {
-  claim @board == old @board and @way_home?.size == bites.size
+  claim @board == old @board and @route?.size == bites.size
 
   @named = none
-  @way_home = made.strides_of(bites)
+  @route = made.strides_of(bites)
 }
 
-// The draft is left with no link unless the name is allowed, and the ant has got home.
+// The draft is left with no link unless the name is allowed, and it has a way home.
 pub fn Draft.name(edit self, name: Str) {
-  claim @board == old @board and @way_home == old @way_home
+  claim @board == old @board and @route == old @route
   claim if @named is some(shared) { shared.level.name == name }
 
-  @named = Made.checked(name, @board, @way_home else return)
+  // Whenever Share is offered, any allowed name gets a link with the par that was shown.
+  claim if made.is_name(name) { @named?.level.par() == (old self).way_home()?.size }
+
+  @named = Made.checked(name, @board, @route else return)
 }
 
-// Whether the ant could get home in fewer bites than it did. Returns none until it has.
+// Whether the ant could get home in fewer bites than it did. Returns none with no way home.
 pub fn Draft.shortcut(self) -> Shortcut? {
-  hints.shortcut(try @board.start(), (try @way_home).size)
+  hints.shortcut(try @board.start(), (try @way_home()).size)
 }

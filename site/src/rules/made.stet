@@ -62,6 +62,15 @@ pub fn Made.checked(name: Str, drawn: Board, route: [Stride]) -> Made? {
   Made { board: drawn, route, level: try Level.checked(name, tip, start, bites, id: id_of(drawn)) }
 }
 
+// Whether the route would make a level of this board, which then only needs a name.
+pub fn gets_home(drawn: Board, route: [Stride]) -> Bool {
+  claim every name: Text {
+    if is_name(name) { result == (Made.checked(name, drawn, route) is not none) }
+  }
+
+  Made.checked("Draft", drawn, route) is not none
+}
+
 // Finds a word for each stride. Any will do, since they all leave the same game.
 fn spelled(start: Game, route: [Stride]) -> List<Bite>? {
   var game = copy start

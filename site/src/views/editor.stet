@@ -120,11 +120,11 @@ view Trial() {
   var is_sharing = false
 
   <div class="trial">
-    <p role="status" class.stuck={workshop.was_refused}>
-      if workshop.was_refused {
-        {wording.describe_needs(workshop.drawn)}
-      } else {
-        {wording.describe_square(workshop.drawn, workshop.cursor)}
+    <p role="status" class.stuck={workshop.trouble is not none}>
+      match workshop.trouble {
+        some(:incomplete) => "{wording.describe_needs(workshop.drawn)}"
+        some(:spoiled) => "Your way home fails here. Slide back, or try it again."
+        none => "{wording.describe_square(workshop.drawn, workshop.cursor)}"
       }
     </p>
     if workshop.par is some(par) {
