@@ -411,6 +411,13 @@ dialog.confirm, dialog.sharing { width: 26rem; overflow-wrap: anywhere; }
   .brushes canvas { width: 1.7rem; height: 1.7rem; }
 }
 
+/* A touch screen's buttons are large, so the title and Levels give way to keep the header on one row. */
+
+@media (width < 25rem) {
+  h1 { font-size: 1rem; }
+  .game > header button:not(.icon) svg { display: none; }
+}
+
 @media (width < 22rem) {
   h1 { font-size: 0.85rem; }
 }

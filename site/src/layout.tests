@@ -99,6 +99,25 @@ fn open_touch_screen() -> BrowserTab {
   tab
 }
 
+test "on a touch screen, the header is on one row from 360 pixels up" {
+  set_time_limit(5m)
+  tab = open_touch_screen()
+  if each(false, true) { choose(tab, "Make a level") }
+  for width in [360, 375, 390, 399, 400, 401, 412, 479, 480, 667, 832, 833] {
+    for height in [375, 640, 900] {
+      tab.resize(width, height)
+      title = tab.bounding_box(css("h1"))
+      for button in ["Levels", "Help", "Sound"] {
+        box = tab.bounding_box(button)
+        expect box.y <= title.y + title.height / 2.0 <= box.y + box.height
+        expect box.x >= title.x + title.width and min(box.width, box.height) >= 44.0
+      }
+
+      expect not tab.overflows_horizontally(css("html, .game > header"))
+    }
+  }
+}
+
 // These include the sizes on both sides of each change of layout.
 fn expect_fit_sideways(tab: BrowserTab) {
   for width in [667, 832, 833, 932, 1920] {
