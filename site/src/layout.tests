@@ -4,8 +4,8 @@ import ./levels/campaign
 import ./links { link_to }
 import ./rules/made { longest_emoji }
 import ./rules/model
-import ./sharing { name_it, try_route }
-import ./workshop { set_draft }
+import ./sharing { name_it, spoiled, try_route }
+import ./workshop { saved_draft, set_draft }
 
 with test_tabs
 
@@ -224,5 +224,32 @@ test "on a phone either way round, the largest draft is drawn and tried with no 
     expect is_in_sight(tab, "Copy", width, height)
       and not tab.overflows_horizontally(css("html, .share"))
     tab.click("Back to drawing")
+  }
+}
+
+test "on a phone either way round, each slide button is tapped with the whole board in view" {
+  set_time_limit(5m)
+  (width, height) = each((320, 568), (360, 560), (360, 640), (568, 320), (667, 375))
+  tab = open_touch_screen()
+  tab.resize(width, height)
+  set_draft(tab, model.chessboard())
+  choose(tab, "Make a level")
+  try_route(tab, "west ONE")
+  tab.click("Back to drawing")
+  drawn = saved_draft(tab)
+  tab.scroll_by(css(".keypad"), 0.0, -2000.0)
+  slides = tab.bounding_box(css(".slides"))
+  tab.scroll_by(css(".keypad"), 0.0, max(slides.y + slides.height + 20.0 - F64(height), 0.0))
+  buttons = tab.bounding_boxes(css(".slides button"))
+
+  // The fourth slide takes the nest over the edge. No button moves from under the finger as Share
+  // and the message take each other's place.
+  for i, way in "right right right right up down left left left left".words().list() {
+    tab.tap("Slide {way}")
+    expect tab.is_visible(spoiled) == (3 <= i <= 5) and tab.is_visible("Share") != (3 <= i <= 5)
+    expect (saved_draft(tab) == drawn) == (i == 9)
+    expect is_in_sight(tab, css("#board, .trial > *, .slides button"), width, height)
+    expect tab.bounding_boxes(css(".slides button")) == buttons
+    expect not tab.overflows_horizontally(css("html, .trial, .slides"))
   }
 }

@@ -263,7 +263,7 @@ test "Undo and every change but a slide still mean getting home again" {
   expect not has_link(tab)
 }
 
-pub const spoiled = "Your way home fails here. Slide back, or try it again."
+pub const spoiled = "Your way home fails. Slide back, or Try it."
 
 test "a slide that spoils the way home says so, and Share returns when the way does" {
   set_time_limit(120s)

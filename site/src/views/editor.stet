@@ -123,7 +123,7 @@ view Trial() {
     <p role="status" class.stuck={workshop.trouble is not none}>
       match workshop.trouble {
         some(:incomplete) => "{wording.describe_needs(workshop.drawn)}"
-        some(:spoiled) => "Your way home fails here. Slide back, or try it again."
+        some(:spoiled) => "Your way home fails. Slide back, or Try it."
         none => "{wording.describe_square(workshop.drawn, workshop.cursor)}"
       }
     </p>
