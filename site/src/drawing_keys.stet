@@ -33,8 +33,8 @@ pub const all: List<Command<Action>> = [
 var listener = shortcuts.Listener()
 
 pub fn press(event: KeyEvent) {
-  // Columns and Rows are the only fields outside a dialog. They have no use for Shift with an arrow,
-  // and a slide often comes straight after a resize.
+  // Columns and Rows are the only fields outside a dialog. They have no use for Shift with an
+  // arrow, and a slide often comes straight after a resize.
   is_shifted_arrow = event.shift and event.key.starts_with("Arrow")
   heard = KeyEvent { ..event, in_text_field: event.in_text_field and not is_shifted_arrow }
   if @listener.press(heard, all) is some(chosen) {

@@ -95,6 +95,10 @@ pub fn place(piece: Piece) {
 pub fn resize(width: Columns, height: Rows) { change(@drawn.resized(width, height)) }
 
 pub fn slide(direction: Direction) {
+  // It saves the draft, and touches no level that's listed.
+  claim never uses Storage.set except [keep]
+  claim never uses shelf.add
+
   @draft.slide(direction)
   keep()
   if @draft.route is not none and @par is none { @trouble = :spoiled }

@@ -100,11 +100,20 @@ pub fn Board.slid(self, direction: Direction) -> Board {
   }
 
   (width, height) = (@width(), @height())
-  Board {
-    rows: List.filled_by(height, y => List.filled_by(width, x => {
-      @rows[wrapped(y - direction.dy, height)][wrapped(x - direction.dx, width)]
-    })),
+  rows = List.filled_by(height, y => List.filled_by(width, x => {
+    @rows[wrapped(y - direction.dy, height)][wrapped(x - direction.dx, width)]
+  }))
+
+  // Each piece came from a square of its own, so there's still at most one ant and one nest.
+  prove every piece: Piece {
+    every spot: Spot {
+      if holds(rows, spot, piece) {
+        holds(@rows, slides_to(self, spot, direction.opposite()), piece)
+      }
+    }
   }
+
+  Board { rows }
 }
 
 // The place is at most one square beyond either end.
