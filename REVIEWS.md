@@ -59,3 +59,56 @@ I saw each of these. README.md allows them all, but they could hurt or surprise 
 - Trying, sliding and drawing by touch at 360 by 640 and 667 by 375.
 
 I didn't try another browser, a real phone, or the sound.
+
+## 2027-01-09, a second look, at 132802d
+
+I drove the built page in Chromium, looking where the review above didn't, and found no new bug
+that loses work or gives a wrong answer. The code hasn't changed, so that review's bug is still open.
+
+One blemish: in a short sideways window, such as 568 by 320, the editor's "Share your level" dialog
+has its Close button to the left of its title. Help has it at the right. It doesn't hide anything.
+
+### For the owner to decide
+
+I saw each of these. The numbers go on from those above.
+
+8. **After a size is chosen with the mouse, the drawing keys cut the draft.** Click Columns, and
+   choose 10. Then press `4` for a spider: the draft is cut to 4 columns. Or press Left twice to
+   move the cursor: it's cut to 8. That's how a drop-down list behaves, and Undo mends it until a
+   reload, but the tip says to use just those keys. Should the keys go back to the board?
+9. **In the editor, Enter presses a button that was only clicked.** Click Spider and press Enter:
+   no spider is put down. Type ABC, click Undo and press Enter: B goes as well as C, and there's no
+   Redo. README.md says that Enter never does this "until the ant is home". I took that to be about
+   playing. If it covers drawing too, this is a bug.
+10. **Backspace doesn't take back the letter that was just typed.** With the row `. . . @ ~ ~ ^`,
+    type TAM from column 1 and press Backspace. The M stays and the ant is rubbed out, since the
+    cursor has moved on. In play, Backspace does take back the last letter. Should it here?
+11. **A slow device can pass the two seconds that README.md promises.** Open the Thicket board of
+    site/test/slow_boards.mjs, and press Hint. That held the page for 0.3 s here, 1.1 s with
+    Chromium's processor slowed 4 times, and 2.2 to 2.4 s with it slowed 6 times. The board was made
+    to be slow. Should the limit be lower, or the promise name a speed?
+12. **That board gives no hint at its start, though its link holds a way home.** Each press says
+    "I can't tell". Should a hint fall back on the maker's route while the ant is on it?
+
+### What I tried that held
+
+- All twenty levels in a row by touching only the canvas and Next level, for 60 of 60 stars.
+- Presses on the corners and the middle of drafts of 13 by 11, 3 by 11 and 13 by 3, on five screens
+  with pixel ratios from 1 to 3.5. A five-letter flight on a board 3 wide.
+- Double clicks and taps where the second lands on Clear, Fill or Restart. It's dropped if it comes
+  within about half a second. Holding Enter through the winning bite doesn't skip "Home!".
+- 5,750 random clicks and keys in two tabs, with pasted links, Back and Forward, reloads, and windows
+  down to 200 by 150. There was no error, and Columns and Rows always matched the saved draft.
+- Renaming a level while another tab plays it, or draws over the draft. Copy puts the very link on
+  the clipboard.
+- The first hint on 48 boards of 13 by 11, full of letters, with 3 to 10 seeds: none gave up. With
+  300 made levels, the list opens in under a second.
+- The day's trail in five time zones, from UTC-11 to UTC+14, with Thai, Arabic, Persian, Turkish and
+  Japanese settings.
+- Sound: tones start, and muting holds after a reload and in another tab. I couldn't listen to it.
+- A win with the storage full says that it wasn't saved. Forced colors. Dialogs at 320 by 480.
+  Typing a word and Enter at 12 keys a second, with the processor slowed 6 times, loses no bite.
+- The word list against about 200 common words, and the plurals of its everyday ones. Only WIFI was
+  missing.
+
+I didn't try another browser, a real phone, or a screen reader.
