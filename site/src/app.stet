@@ -70,7 +70,21 @@ claim before shelf.remove(_) { dialog.confirm returned true }
 claim before kept.forget(_) { dialog.confirm returned true }
 claim before progress.forget(_) { dialog.confirm returned true }
 
-// Nor can a handler move the ant by starting a new game on the same ground. A try starts one on the
+// Nor does a copy replace a drawing that's kept nowhere else. The second claim stops a handler from
+// putting a whole board in the draft's place by any other way.
+claim before workshop.open_copy(_) {
+  workshop.has_only_copy returned false or dialog.confirm returned true
+}
+
+claim never uses workshop.change except [
+  workshop.open_copy,
+  workshop.place,
+  workshop.resize,
+  workshop.fill,
+  workshop.clear,
+]
+
+// A handler can't move the ant by starting a new game on the same ground. A try starts one on the
 // draft, where nothing is kept or counted.
 claim never uses Game.start except [
   WrittenLevel.checked,

@@ -1,6 +1,7 @@
 // The levels that the player has made, or opened by a link, which are kept in the browser.
 import json { Json }
 import storage
+import ./rules/board { Board }
 import ./rules/link
 import ./rules/made { Made }
 import ./store
@@ -19,17 +20,19 @@ live other_tabs = storage.watch(prefix, on.outside_change: @levels = load())
 
 fn entry_for(id: Str) -> Entry? { json.try_decode<Entry>(try store.get(prefix + id)) }
 
-fn load() -> List<Made> {
-  var found = List<(Int, Made)>()
-  for id in store.names_under(prefix) {
-    entry = entry_for(id) else continue
-    if link.read(entry.link) is some(shared) and shared.level.id == id {
-      found.push((entry.number, shared))
-    }
-  }
+fn numbered_level(id: Str) -> (Int, Made)? {
+  entry = try entry_for(id)
+  shared = try link.read(entry.link)
+  if shared.level.id == id { (entry.number, shared) } else { none }
+}
 
+fn load() -> List<Made> {
+  found = store.names_under(prefix).filter_map(id => numbered_level(id))
   found.sorted_by(((number, _)) => -number).map(((_, shared)) => shared)
 }
+
+// This asks the browser, in case another tab has only just removed the level.
+pub fn has(drawn: Board) -> Bool { numbered_level(made.id_of(drawn)) is not none }
 
 pub fn find(id: Str) -> Made? { @levels.first_where(shared => shared.level.id == id) }
 

@@ -70,6 +70,13 @@ pub fn open() {
   play.draw()
 }
 
+// Whether the draft has a drawing that's kept nowhere else. It reads what's stored, since a try
+// doesn't follow other tabs.
+pub fn has_only_copy() -> Bool {
+  latest = stored_board() else @drawn
+  not latest.is_all_moss() and not shelf.has(latest)
+}
+
 pub fn open_copy(original: Board) {
   open()
   change(original)

@@ -189,6 +189,18 @@ pub fn Board.has(self, piece: Piece) -> Bool {
   not @spots_of(piece).is_empty()
 }
 
+pub fn Board.is_all_moss(self) -> Bool {
+  claim result == every spot: Spot { @at(spot) is none | some(:moss) }
+
+  for y in 0..@height() {
+    for x in 0..@width() {
+      if @at(Spot { x, y }) != :moss { return false }
+    }
+  }
+
+  true
+}
+
 // The game that's played on this board. Returns none unless it has an ant and a nest.
 pub fn Board.start(self) -> Game? {
   claim (result is not none) == (@has(:ant) and @has(:nest))

@@ -33,7 +33,7 @@ pub type Made {
   claim @level.name.size <= most_name_bytes and @route.size <= most_bites
 
 // A made level is known by its board alone.
-fn id_of(drawn: Board) -> Text { id_prefix + drawn.code() }
+pub fn id_of(drawn: Board) -> Text { id_prefix + drawn.code() }
 
 pub fn is_made(id: Str) -> Bool { id.starts_with(id_prefix) }
 
