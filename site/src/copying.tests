@@ -1,8 +1,8 @@
 // "Edit a copy", and the draft that it replaces.
 import test_tabs { BrowserTab, css }
-import ./helpers { choose }
+import ./helpers { choose, remove_row }
 import ./links { link_to }
-import ./rules/board { Board, hop, map_of }
+import ./rules/board { Board, board_of, detour, hop, map_of }
 import ./workshop { open_editor, press_keys, saved_draft }
 
 with test_tabs
@@ -54,4 +54,51 @@ test "a copy doesn't ask about moss or a listed board, but does about another ta
   for button in ["Cancel", "Close"] { tab.click(button) }
   expect saved_draft(other) == "Q" + hop[1..] and other.is_enabled("Undo")
   expect helpers.level_name(tab) == "Trying your draft"
+}
+
+test "a copy asks unless the draft is moss of any size, or the very board that's listed" {
+  set_time_limit(120s)
+  tab = open_hop()
+  for (map, should_ask) in [
+    (". . .\n. . .\n. . .", false),
+    (". . .\n. . .\n. . _", true),
+    (hop + "\n. . . . . . .", true),
+    (hop, false),
+  ] {
+    tab.store(:local, "draft", board_of(map).code(), is_heard: false)
+    edit_a_copy(tab)
+    expect is_asking(tab) == should_ask
+    if should_ask {
+      tab.press("escape")
+      tab.click("Close")
+      expect saved_draft(tab) == map
+    }
+  }
+}
+
+test "a copy asks about a board that has been removed from the list, or that couldn't be saved" {
+  set_time_limit(120s)
+  tab = open_hop()
+  edit_a_copy(tab)
+  tab.visit(link_to("Detour", detour, "west ANT"))
+  remove_row(tab, 2)
+  edit_a_copy(tab)
+  expect is_asking(tab)
+
+  tab.click("Replace")
+  tab.set_storage_full(true)
+  tab.type("Columns", "13")
+  edit_a_copy(tab)
+  expect is_asking(tab) and saved_draft(tab) == detour
+}
+
+test "Undo brings back what another tab drew while the question was open" {
+  tab = open_hop()
+  other = open_editor(detour)
+  edit_a_copy(tab)
+  other.press("q")
+  tab.click("Replace")
+  expect saved_draft(other) == hop
+  tab.click("Undo")
+  expect saved_draft(other) == "Q" + detour[1..]
 }

@@ -201,7 +201,7 @@ test "a copy replaces the draft, which Undo brings back, and leaves its level as
   tab = open_editor(hop)
   tab.visit(link_to("Detour", detour, long_way))
   bite(tab, "up", "GO")
-  for button in ["Levels", "Edit a copy"] { tab.click(button) }
+  for button in ["Levels", "Edit a copy", "Replace"] { tab.click(button) }
   expect saved_draft(tab) == detour and not has_link(tab)
   tab.press("q")
   _ = share(tab, "west ANT", "Detour")

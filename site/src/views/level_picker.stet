@@ -35,9 +35,19 @@ pub view LevelPicker(on.close) {
     on.close()
   }
 
-  fn remake(original: Board) {
+  action remake(original: Board) {
+    skip if running
+
+    if workshop.has_only_copy() {
+      detail = "Your drawing is kept nowhere else. Undo can bring it back, but not after a reload."
+      question = "Replace your draft?"
+      if not await dialog.confirm(question, detail, accept: "Replace", is_destructive: true) {
+        return
+      }
+    }
+
     workshop.open_copy(original)
-    on.close()
+    await on.close()
   }
 
   <dialog.Dialog class="picker" aria-label="Choose a level" on.close={on.close()}>
