@@ -25,6 +25,15 @@ pub fn pass_days(tab: BrowserTab, days: Int) {
   tab.show()
 }
 
+pub fn tab_to(tab: BrowserTab, target: Str) {
+  for _ in 0..40 {
+    if tab.is_focused(target) { return }
+    tab.press("tab")
+  }
+
+  panic("Tab doesn't reach it")
+}
+
 pub fn spell(tab: BrowserTab, word: Str) {
   for letter in word.lower_ascii().chars { tab.press("{letter}") }
 }

@@ -1,6 +1,6 @@
 // Trying a draft, naming it, and sending its link to another browser.
 import test_tabs { BrowserTab, css, role }
-import ./helpers { bite, choose, level_name, open_game, shelved, shown_link, status, tally }
+import ./helpers { bite, choose, level_name, open_game, shelved, shown_link, status, tab_to, tally }
 import ./links { link_to }
 import ./rules/board { detour, hop, map_of }
 import ./rules/link
@@ -35,15 +35,6 @@ fn share(tab: BrowserTab, route: Str, name: Str) -> Text {
 fn has_link(tab: BrowserTab) -> Bool { tab.is_visible("Share") or tab.count(css(".share")) > 0 }
 fn verdict(tab: BrowserTab) -> Text { tab.texts(css(".share > [role=status]")).join("") }
 fn board_in(address: Str) -> Text? { link.read(address[2..]).map(shared => map_of(shared.board)) }
-
-fn tab_to(tab: BrowserTab, target: Str) {
-  for _ in 0..40 {
-    if tab.is_focused(target) { return }
-    tab.press("tab")
-  }
-
-  panic("Tab doesn't reach it")
-}
 
 test "a level is drawn, tried and named by keyboard alone, and opens in another browser" {
   set_time_limit(120s)

@@ -27,8 +27,8 @@ pub fn press_keys(tab: BrowserTab, keys: Str) {
   for key in keys.words() { tab.press(key) }
 }
 
-fn square(tab: BrowserTab) -> Text { tab.texts(css(".trial > [role=status]")).join("") }
-fn size(tab: BrowserTab) -> Text { "{tab.value("Columns")} by {tab.value("Rows")}" }
+pub fn square(tab: BrowserTab) -> Text { tab.texts(css(".trial > [role=status]")).join("") }
+pub fn size(tab: BrowserTab) -> Text { "{tab.value("Columns")} by {tab.value("Rows")}" }
 
 const small = ". . .\n. . .\n. . ."
 
