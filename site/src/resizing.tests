@@ -1,7 +1,8 @@
 // Choosing a size in Columns or Rows.
+import random
 import test_tabs { BrowserTab }
 import ./helpers { tab_to }
-import ./workshop { open_editor, press_keys, saved_draft, size, square }
+import ./workshop { open_editor, press_keys, saved_draft, set_draft, size, square }
 
 with test_tabs
 
@@ -49,4 +50,61 @@ test "typing 11 in Columns, on a draft of 12, cuts only the twelfth" {
   tab = open_editor("A B C D E F G H I J K L\n".repeat(3))
   visit(tab, "Columns", "1 1")
   expect size(tab) == "11 by 3" and saved_draft(tab).starts_with("A B C D E F G H I J K\n")
+}
+
+// No square is moss, so any that's wiped shows.
+fn lettered(width: Int, height: Int) -> Text {
+  List
+    .filled_by(
+      height,
+      y => List.filled_by(width, x => "{Char(u8(65 + (x + 5 * y) % 26))}").join(" "),
+    )
+    .join("\n")
+}
+
+// Resizes a map's text, without a Board.
+fn fitted(map: Str, width: Int, height: Int) -> Text {
+  rows = map.lines().map(line => line.words().list())
+  List
+    .filled_by(height, y => List.filled_by(width, x => rows.get(y)?.get(x) else ".").join(" "))
+    .join("\n")
+}
+
+fn chosen(tab: BrowserTab, list: Str) -> Int { tab.value(list).to_int() else panic("no size") }
+
+test "whatever keys are pressed in a list, every tab has the draft resized once, to the last size" {
+  set_time_limit(5m)
+  var rng = random.new(each(0..2))
+  keys = "up up down down left right home end pageup 0 1 1 2 3 5 9".words().list()
+  (tab, other) = (open_editor(), open_editor())
+  for _ in 0..6 {
+    map = lettered(8 + rng.below(6), 6 + rng.below(6))
+    set_draft(tab, map)
+    for seen in [tab, other] { seen.reload() }
+    list = ["Columns", "Rows"][rng.below(2)]
+    tab.focus(list)
+    for _ in 0..2 + rng.below(5) { tab.press(keys[rng.below(keys.size)]) }
+    tab.press("shift+tab")
+    expected = fitted(map, chosen(tab, "Columns"), chosen(tab, "Rows"))
+    expect saved_draft(tab) == expected and size(other) == size(tab)
+    for seen in [tab, other] { expect seen.is_enabled("Undo") == (expected != map) }
+
+    [tab, other][rng.below(2)].press("ctrl+z")
+    expect saved_draft(tab) == map
+  }
+}
+
+test "typing a size of two digits gives that size, whatever it was before" {
+  set_time_limit(5m)
+  (list, most) = each(("Columns", 13), ("Rows", 11))
+  tab = open_editor()
+  for before in 9..=most {
+    for typed in 10..=most {
+      set_draft(tab, lettered(before, min(before, 11)))
+      tab.reload()
+      tab.focus(list)
+      press_keys(tab, "1 {typed - 10}")
+      expect chosen(tab, list) == typed
+    }
+  }
 }
