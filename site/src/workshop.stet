@@ -16,8 +16,6 @@ const draft_key = "draft"
 
 var draft = Draft(stored_board() else Board.blank())
 
-pub var cursor = Spot { x: 0, y: 0 }
-
 // The way that a letter moves the cursor, which is east or south.
 pub var typing = Direction.east
 
@@ -28,6 +26,7 @@ pub var brush: Piece? = none
 pub var trouble: Trouble? = none
 
 pub live drawn = @draft.board
+pub live cursor = @draft.cursor
 pub live par = @draft.way_home()?.size
 pub live named = @draft.named
 pub live can_undo = @draft.can_undo()
@@ -46,7 +45,7 @@ fn stored_board() -> Board? { Board.from_code(try store.get(draft_key)) }
 
 fn catch_up() {
   @draft.change(stored_board() else return)
-  move_to(@cursor)
+  @trouble = none
 }
 
 fn change(next: Board) {
@@ -56,13 +55,12 @@ fn change(next: Board) {
 
 fn keep() {
   store.set(draft_key, @drawn.code())
-  move_to(@cursor)
+  @trouble = none
 }
 
-// The cursor stops at the edge.
 fn move_to(spot: Spot) {
+  @draft.move_to(spot)
   @trouble = none
-  @cursor = Spot { x: spot.x.clamp(0, @drawn.width() - 1), y: spot.y.clamp(0, @drawn.height() - 1) }
 }
 
 pub fn open() {

@@ -3,18 +3,21 @@
 import extra/undo { History }
 import ./board { Board }
 import ./game { Bite }
-import ./grid { Direction }
+import ./grid { Direction, Spot }
 import ./hints { Shortcut }
 import ./made { Made }
 import ./tally { Stride }
 
 pub type Draft {
   pub readonly board: Board,
+  pub readonly cursor: Spot = Spot { x: 0, y: 0 },
   history: History<Board>,
   // The way that the ant last got home, which a slide may since have spoiled.
   pub readonly route: List<Stride>? = none,
   pub readonly named: Made? = none,
 }
+  claim @board.at(@cursor) is not none
+
   // A draft only has a link to its own board, by the way that the ant last got home.
   claim if @named is some(shared) { shared.board == @board and @route == shared.route }
 
@@ -23,6 +26,13 @@ pub fn Draft.new(board: Board) -> Draft {
 
   Draft { board, history: History<Board>.new(max_steps: Size.max_items()) }
 }
+
+// The cursor stops at the edge.
+fn nearest_on(drawn: Board, spot: Spot) -> Spot {
+  Spot { x: spot.x.clamp(0, drawn.width() - 1), y: spot.y.clamp(0, drawn.height() - 1) }
+}
+
+pub fn Draft.move_to(edit self, spot: Spot) { @cursor = nearest_on(@board, spot) }
 
 // Drawing what's already there is no change, so it leaves nothing to undo.
 pub fn Draft.change(edit self, next: Board) {
@@ -34,6 +44,7 @@ pub fn Draft.change(edit self, next: Board) {
   @route = none
   @history.record(@board)
   @board = next
+  @cursor = nearest_on(@board, @cursor)
 }
 
 // The route is kept even if this slide spoils it, since the next one may mend it.
@@ -65,6 +76,7 @@ pub fn Draft.undo(edit self) {
   @named = none
   @route = none
   @history.undo(edit @board)
+  @cursor = nearest_on(@board, @cursor)
 }
 
 pub fn Draft.note_home(edit self, bites: [Bite]) {
