@@ -79,7 +79,6 @@ claim before workshop.open_copy(_) {
 claim never uses workshop.change except [
   workshop.open_copy,
   workshop.place,
-  workshop.resize,
   workshop.fill,
   workshop.clear,
 ]

@@ -1,7 +1,10 @@
 // Choosing a size in Columns or Rows.
 import random
 import test_tabs { BrowserTab }
-import ./helpers { tab_to }
+import ./helpers { choose, tab_to }
+import ./links { link_to }
+import ./rules/board { hop }
+import ./sharing { try_route }
 import ./workshop { open_editor, press_keys, saved_draft, set_draft, size, square }
 
 with test_tabs
@@ -50,6 +53,64 @@ test "typing 11 in Columns, on a draft of 12, cuts only the twelfth" {
   tab = open_editor("A B C D E F G H I J K L\n".repeat(3))
   visit(tab, "Columns", "1 1")
   expect size(tab) == "11 by 3" and saved_draft(tab).starts_with("A B C D E F G H I J K\n")
+}
+
+test "coming back to the same size keeps the cursor, and the way home in every tab" {
+  set_time_limit(120s)
+  (tab, other) = (open_editor(hop), open_editor())
+  for seen in [tab, other] {
+    try_route(seen, "west ANT")
+    seen.click("Back to drawing")
+  }
+
+  press_keys(tab, "down" + " right".repeat(6))
+  visit(tab, "Columns", "4 down down down")
+  expect square(tab) == "Column 7, row 2: Nest"
+  expect tab.is_visible("Share") and other.is_visible("Share")
+}
+
+test "each visit to a list is a change of its own, however many sizes are picked in it" {
+  set_time_limit(120s)
+  tab = open_editor(wide)
+  for columns in ["3", "12"] { tab.type("Columns", columns) }
+  expect saved_draft(tab) == fitted(wide, 12, 3)
+  tab.type("Rows", "4")
+  tab.type("Columns", "5")
+  for map in [fitted(fitted(wide, 12, 3), 12, 4), fitted(wide, 12, 3), wide] {
+    tab.click("Undo")
+    expect saved_draft(tab) == map
+  }
+}
+
+test "the last size is kept if the list is left by a reload, another tab or a link" {
+  set_time_limit(120s)
+  tab = open_editor(wide)
+  tab.focus("Columns")
+  press_keys(tab, "1 2")
+  expect saved_draft(tab) == wide
+  match each(0..3) {
+    0 => tab.reload()
+    1 => tab.hide()
+    else => tab.visit(link_to("Hop", hop, "west ANT"))
+  }
+
+  expect saved_draft(tab) == fitted(wide, 12, 3)
+}
+
+test "what another tab draws meanwhile is kept, and is resized once too" {
+  set_time_limit(120s)
+  (tab, other) = (open_editor(wide), open_editor())
+  tab.focus("Columns")
+  press_keys(tab, "4 down")
+  press_keys(other, "right q")
+  drawn = "@ Q" + wide[3..]
+  expect saved_draft(other) == drawn and size(tab) == "5 by 3"
+  press_keys(tab, "end up tab")
+  expect saved_draft(other) == fitted(drawn, 12, 3)
+  for map in [drawn, wide] {
+    tab.click("Undo")
+    expect saved_draft(other) == map
+  }
 }
 
 // No square is moss, so any that's wiped shows.

@@ -48,7 +48,7 @@ test "a level is drawn, tried and named by keyboard alone, and opens in another 
   press_keys(tab, "down t a n @ right ~ right ~ right ^")
   for (target, keys) in [("Columns", "up up"), ("Rows", "up up up up")] {
     tab_to(tab, target)
-    press_keys(tab, keys)
+    press_keys(tab, "{keys} shift+tab")
   }
 
   expect saved_draft(tab) == hop and not has_link(tab)

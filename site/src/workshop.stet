@@ -12,9 +12,15 @@ import ./store
 // Try it was refused, or a slide left the ant's last way home unplayable.
 pub type Trouble = incomplete | spoiled
 
+pub type Extent = columns(Columns) | rows(Rows)
+
 const draft_key = "draft"
 
 var draft = Draft(stored_board() else Board.blank())
+
+// A size that the player may only be passing through. The draft shows it, but isn't saved like that
+// yet, so it never reaches another tab.
+var passing: Extent? = none
 
 // The way that a letter moves the cursor, which is east or south.
 pub var typing = Direction.east
@@ -44,7 +50,15 @@ task note_home {
 fn stored_board() -> Board? { Board.from_code(try store.get(draft_key)) }
 
 fn catch_up() {
-  @draft.change(stored_board() else return)
+  latest = stored_board() else return
+  if @passing is some(extent) {
+    @draft.cancel_resize()
+    @draft.change(latest)
+    pass_through(extent)
+  } else {
+    @draft.change(latest)
+  }
+
   @trouble = none
 }
 
@@ -55,6 +69,7 @@ fn change(next: Board) {
 
 fn keep() {
   store.set(draft_key, @drawn.code())
+  @passing = none
   @trouble = none
 }
 
@@ -97,7 +112,25 @@ pub fn place(piece: Piece) {
   }
 }
 
-pub fn resize(width: Columns, height: Rows) { change(@drawn.resized(width, height)) }
+pub fn pass_through(extent: Extent) {
+  match extent {
+    :columns(width) => @draft.resize(width, @drawn.height())
+    :rows(height) => @draft.resize(@drawn.width(), height)
+  }
+
+  @passing = extent
+  @trouble = none
+}
+
+pub fn keep_size() {
+  if @passing is not none { keep() }
+}
+
+// The player has left Columns or Rows.
+pub fn end_resize() {
+  @draft.end_resize()
+  keep_size()
+}
 
 pub fn slide(direction: Direction) {
   // It saves the draft, and touches no level that's listed.

@@ -1,7 +1,7 @@
 // The board that's being drawn, every earlier one since the page loaded, and whether the ant has
 // got home on it since it last changed, other than by sliding.
 import extra/undo { History }
-import ./board { Board }
+import ./board { Board, Columns, Rows }
 import ./game { Bite }
 import ./grid { Direction, Spot }
 import ./hints { Shortcut }
@@ -15,6 +15,8 @@ pub type Draft {
   // The way that the ant last got home, which a slide may since have spoiled.
   pub readonly route: List<Stride>? = none,
   pub readonly named: Made? = none,
+  // The draft as it was before a resize that hasn't ended yet.
+  before_resize: Frozen<Draft>? = none,
 }
   claim @board.at(@cursor) is not none
 
@@ -32,7 +34,12 @@ fn nearest_on(drawn: Board, spot: Spot) -> Spot {
   Spot { x: spot.x.clamp(0, drawn.width() - 1), y: spot.y.clamp(0, drawn.height() - 1) }
 }
 
-pub fn Draft.move_to(edit self, spot: Spot) { @cursor = nearest_on(@board, spot) }
+pub fn Draft.move_to(edit self, spot: Spot) {
+  next = nearest_on(@board, spot)
+  if next == @cursor { return }
+  @before_resize = none
+  @cursor = next
+}
 
 // Drawing what's already there is no change, so it leaves nothing to undo.
 pub fn Draft.change(edit self, next: Board) {
@@ -40,12 +47,31 @@ pub fn Draft.change(edit self, next: Board) {
   claim if next == old @board { identical(self, old self) } else { @route is none }
 
   if next == @board { return }
+  @history.record(@board)
+  @set_board(next)
+}
+
+fn Draft.set_board(edit self, next: Board) {
   @named = none
   @route = none
-  @history.record(@board)
+  @before_resize = none
   @board = next
-  @cursor = nearest_on(@board, @cursor)
+  @cursor = nearest_on(next, @cursor)
 }
+
+// Each size takes the place of the last, until the resize is ended or anything else changes.
+pub fn Draft.resize(edit self, width: Columns, height: Rows) {
+  @cancel_resize()
+  earlier = Frozen.of(copy self)
+  @change(@board.resized(width, height))
+  @before_resize = earlier
+}
+
+pub fn Draft.cancel_resize(edit self) {
+  if @before_resize.take() is some(earlier) { self = earlier.into_owned() }
+}
+
+pub fn Draft.end_resize(edit self) { @before_resize = none }
 
 // The route is kept even if this slide spoils it, since the next one may mend it.
 pub fn Draft.slide(edit self, direction: Direction) {
@@ -73,10 +99,9 @@ pub fn Draft.undo(edit self) {
   claim identical(self, old self) or @route is none
 
   if not @can_undo() { return }
-  @named = none
-  @route = none
-  @history.undo(edit @board)
-  @cursor = nearest_on(@board, @cursor)
+  var earlier = copy @board
+  @history.undo(edit earlier)
+  @set_board(earlier)
 }
 
 pub fn Draft.note_home(edit self, bites: [Bite]) {

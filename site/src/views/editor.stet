@@ -11,6 +11,7 @@ import ../wording
 import ../workshop
 import ./panel { SaveWarning }
 import ./share { Share }
+import ./sizes { Sizes }
 
 const pieces: List<Piece> = [:moss, :puddle, :hole, :spider, :toad, :seed, :nest, :ant]
 
@@ -167,29 +168,5 @@ view Tools() {
     </button>
     <button class="ghost" on.click={workshop.fill()}><Icon name={icons.dices}/>"Fill"</button>
     <button class="ghost" on.click={workshop.clear()}><Icon name={icons.eraser}/>"Clear"</button>
-  </div>
-}
-
-view Sizes() {
-  live width = workshop.drawn.width()
-  live height = workshop.drawn.height()
-
-  <div class="sizes">
-    <label>
-      "Columns"
-      <select value={@width} on.change={workshop.resize(value, @height)}>
-        for count in board.fewest_squares..=board.most_columns {
-          <option value={count}>"{count}"</option>
-        }
-      </select>
-    </label>
-    <label>
-      "Rows"
-      <select value={@height} on.change={workshop.resize(@width, value)}>
-        for count in board.fewest_squares..=board.most_rows {
-          <option value={count}>"{count}"</option>
-        }
-      </select>
-    </label>
   </div>
 }

@@ -1,0 +1,76 @@
+// Columns and Rows. However many sizes are chosen before the focus leaves a list, it's one resize.
+import ../rules/board
+import ../workshop
+
+// A browser waits as long as this for the next key of an option.
+const typing_gap_ms = 1000.0
+
+pub view Sizes() {
+  // A list gets no blur if the editor or the page goes while it has the focus.
+  task leave_without_blur {
+    on_exit(() => workshop.end_resize())
+    loop {
+      await Window.wait_for(["pagehide", "visibilitychange"])
+      workshop.end_resize()
+    }
+  }
+
+  <div class="sizes">
+    <SizeList
+      label="Columns"
+      size={workshop.drawn.width()}
+      most={board.most_columns}
+      on.choose={workshop.pass_through(:columns(value))}
+    />
+    <SizeList
+      label="Rows"
+      size={workshop.drawn.height()}
+      most={board.most_rows}
+      on.choose={workshop.pass_through(:rows(value))}
+    />
+  </div>
+}
+
+view SizeList(label: Str, size: Int, most: Int, on.choose: Int) {
+  var is_key_down = false
+
+  // When a 1 was typed, if that was the last digit.
+  var typed_one_at: F64? = none
+
+  // A browser takes a second 1 to mean the next size that starts with 1, so that 11 could give 10.
+  fn press(event: KeyEvent) {
+    @is_key_down = true
+    if event.ctrl or event.meta or event.alt { return }
+    digit = event.key.to_int() else return
+    if @typed_one_at.take() is some(time) and event.time_stamp - time <= typing_gap_ms {
+      event.prevent_default()
+      if 10 + digit <= most { on.choose(10 + digit) }
+    } else if digit == 1 {
+      @typed_one_at = event.time_stamp
+    }
+  }
+
+  fn leave() {
+    @is_key_down = false
+    @typed_one_at = none
+    workshop.end_resize()
+  }
+
+  <label>
+    {label}
+    <select
+      value={size}
+      on.change={
+        on.choose(value)
+
+        // A size that's picked from the open list isn't being passed through.
+        if not @is_key_down { workshop.keep_size() }
+      }
+      on.keydown={press(event)}
+      on.keyup={@is_key_down = false}
+      on.blur={leave()}
+    >
+      for count in board.fewest_squares..=most { <option value={count}>"{count}"</option> }
+    </select>
+  </label>
+}
