@@ -1,7 +1,8 @@
 // Whether a key is for the board, or for the control that has the focus.
 import test_tabs { BrowserTab, css }
-import ./rules/board { hop }
-import ./workshop { open_editor, press_keys, saved_draft, size, square }
+import ./helpers { choose, open_game }
+import ./rules/board { detour, hop }
+import ./workshop { open_editor, press_keys, saved_draft, set_draft, size, square }
 
 with test_tabs
 
@@ -18,4 +19,68 @@ test "once a list that was clicked has closed, the drawing keys draw" {
   tab.click("Rows")
   press_keys(tab, "escape 6")
   expect size(tab) == "10 by 3" and top_row(tab) == ". . # Q * . . . . ."
+}
+
+// This is another browser, in which the board keeps the focus. It shows what each key should do.
+fn open_twin(map: Str) -> BrowserTab {
+  twin = open_game(browser: "twin")
+  twin.resize(360, 640)
+  twin.set_reduced_motion(true)
+  set_draft(twin, map)
+  choose(twin, "Make a level")
+  twin
+}
+
+fn drawing_in(tab: BrowserTab) -> Text { "{size(tab)}, {square(tab)}\n{saved_draft(tab)}" }
+
+// Each of these leaves the list closed, with the focus on it.
+type Handling = escape | enter | tab | click_again | tap | click_label
+
+fn handle(tab: BrowserTab, list: Str, handling: Handling) {
+  match handling {
+    :escape | :enter | :tab => {
+      tab.click(list)
+      tab.press(handling.name)
+    }
+    :click_again => for _ in 0..2 { tab.click(list) }
+    :tap => {
+      tab.tap(list)
+      tab.press("escape")
+    }
+    :click_label => {
+      label = css("label", showing: list)
+      tab.hover(label)
+      tab.point_at(label, 5.0, 15.0)
+      tab.pointer_down()
+      tab.pointer_up()
+    }
+  }
+
+  expect tab.is_focused(list) and tab.count(css("select:open")) == 0
+}
+
+test "however a clicked list was closed, each key does just what it does on the board" {
+  set_time_limit(5m)
+  (tab, twin) = (open_editor(detour), open_twin(detour))
+  drawing = "q # " + all.map(command => command.keys.replace("mod", "ctrl")).join(" ")
+  keys = "{drawing} 0 9 home end pageup pagedown f4 alt+down alt+up enter space"
+  for i, key in keys.words().list() {
+    handle(tab, ["Columns", "Rows"][i / Handling.all.size % 2], Handling.all[i % Handling.all.size])
+    for seen in [tab, twin] { seen.press(key) }
+    expect drawing_in(tab) == drawing_in(twin) and tab.count(css("select:open")) == 0
+  }
+}
+
+test "digits and arrows choose the size in a list that's tabbed to, even after a click on it" {
+  set_time_limit(120s)
+  tab = open_editor(hop)
+  handle(tab, "Columns", :escape)
+  press_keys(tab, "tab 5 shift+tab down")
+  expect size(tab) == "8 by 5"
+
+  // A 1 that was meant for the list is forgotten once that's clicked.
+  tab.press("1")
+  handle(tab, "Columns", :escape)
+  tab.press("2")
+  expect size(tab) == "10 by 5" and top_row(tab) == "~ . . . . . . . . ."
 }
