@@ -1,4 +1,5 @@
 // Columns and Rows. However many sizes are chosen before the focus leaves a list, it's one resize.
+import ../focus
 import ../rules/board
 import ../workshop
 
@@ -40,7 +41,7 @@ view SizeList(label: Str, size: Int, most: Int, on.choose: Int) {
   // A browser takes a second 1 to mean the next size that starts with 1, so that 11 could give 10.
   fn press(event: KeyEvent) {
     @is_key_down = true
-    if event.ctrl or event.meta or event.alt { return }
+    if focus.is_on_clicked_list() or event.ctrl or event.meta or event.alt { return }
     digit = event.key.to_int() else return
     if @typed_one_at.take() is some(time) and event.time_stamp - time <= typing_gap_ms {
       event.prevent_default()
@@ -56,7 +57,7 @@ view SizeList(label: Str, size: Int, most: Int, on.choose: Int) {
     workshop.end_resize()
   }
 
-  <label>
+  <label on.pointerdown={focus.note_list_click()}>
     {label}
     <select
       value={size}
