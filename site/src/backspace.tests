@@ -32,6 +32,12 @@ test "Backspace takes back letters that were typed over each other at the edge" 
   expect saved_draft(tab) == map_of(Board.blank())
 }
 
+test "Help says what Backspace does" {
+  tab = open_editor()
+  tab.click("Help")
+  expect tab.is_visible("Take back a letter just typed, or else rub out")
+}
+
 type Step =
   | letter
   | tapped_letter

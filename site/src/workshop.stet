@@ -80,6 +80,7 @@ fn move_to(spot: Spot) {
 
 pub fn open() {
   catch_up()
+  @draft.end_run()
   play.draw()
 }
 
@@ -105,11 +106,18 @@ pub fn press_square(spot: Spot) {
 }
 
 pub fn place(piece: Piece) {
-  change(@drawn.with_piece(@cursor, piece))
-  if piece is :letter(_) {
+  if piece is :letter(letter) {
     @brush = none
-    move(@typing)
+    @draft.type_letter(letter, @typing)
+    keep()
+  } else {
+    change(@drawn.with_piece(@cursor, piece))
   }
+}
+
+pub fn backspace() {
+  @draft.backspace()
+  keep()
 }
 
 pub fn pass_through(extent: Extent) {

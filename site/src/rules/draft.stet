@@ -4,9 +4,14 @@ import extra/undo { History }
 import ./board { Board, Columns, Rows }
 import ./game { Bite }
 import ./grid { Direction, Spot }
+import ./ground { Letter }
 import ./hints { Shortcut }
 import ./made { Made }
 import ./tally { Stride }
+
+// How things stood before a letter was typed.
+type Untyped { board: Board, cursor: Spot }
+  claim @board.at(@cursor) is not none
 
 pub type Draft {
   pub readonly board: Board,
@@ -15,6 +20,8 @@ pub type Draft {
   // The way that the ant last got home, which a slide may since have spoiled.
   pub readonly route: List<Stride>? = none,
   pub readonly named: Made? = none,
+  // The run of letters that Backspace can take back. Any other move or change ends it.
+  run: List<Untyped> = [],
   // The draft as it was before a resize that hasn't ended yet.
   before_resize: Frozen<Draft>? = none,
 }
@@ -37,7 +44,8 @@ fn nearest_on(drawn: Board, spot: Spot) -> Spot {
 pub fn Draft.move_to(edit self, spot: Spot) {
   next = nearest_on(@board, spot)
   if next == @cursor { return }
-  @before_resize = none
+  @end_run()
+  @end_resize()
   @cursor = next
 }
 
@@ -54,10 +62,34 @@ pub fn Draft.change(edit self, next: Board) {
 fn Draft.set_board(edit self, next: Board) {
   @named = none
   @route = none
-  @before_resize = none
-  @board = next
+  @end_run()
+  @end_resize()
   @cursor = nearest_on(next, @cursor)
+  @board = next
 }
+
+pub fn Draft.type_letter(edit self, letter: Letter, onward: Direction) {
+  var run = replace(edit @run, [])
+  run.push(Untyped { board: @board, cursor: @cursor })
+  @change(@board.with_piece(@cursor, :letter(letter)))
+  @move_to(@cursor.toward(onward, 1))
+  @run = run
+}
+
+// This takes back the last letter of the run. With none, it rubs out the cursor's square.
+pub fn Draft.backspace(edit self) {
+  var run = replace(edit @run, [])
+  if run.pop() is some(earlier) {
+    @change(earlier.board)
+    @move_to(earlier.cursor)
+  } else {
+    @change(@board.with_piece(@cursor, :moss))
+  }
+
+  @run = run
+}
+
+pub fn Draft.end_run(edit self) { @run.clear() }
 
 // Each size takes the place of the last, until the resize is ended or anything else changes.
 pub fn Draft.resize(edit self, width: Columns, height: Rows) {
