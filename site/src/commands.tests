@@ -73,6 +73,30 @@ test "after a click on any button, Enter takes the bite that's ready or does not
   }
 }
 
+test "a Tab in a dialog, or one that switches windows, doesn't give Enter to a clicked button" {
+  tab = open_game()
+  spell(tab, "ANT")
+  tab.click("Levels")
+  match each(0..2) {
+    0 => for key in ["tab", "escape"] { tab.press(key) }
+    else => {
+      tab.click("Close")
+      tab.press("alt+tab")
+    }
+  }
+
+  expect tab.is_focused("Levels")
+  tab.press("enter")
+  expect tally(tab) == "Bites 1, Par 1" and not tab.is_visible(css("dialog"))
+}
+
+test "Enter with Shift doesn't press a clicked button either" {
+  tab = open_game()
+  tab.click("Hint")
+  tab.press("shift+enter")
+  expect tally(tab) == "Bites 0, Par 1, Hints 1"
+}
+
 test "holding the hint key takes one hint, and doesn't give the word away" {
   tab = open_game()
   tab.key_down("?")

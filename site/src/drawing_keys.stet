@@ -6,7 +6,13 @@ import ./rules/board { Piece }
 import ./rules/grid { Direction }
 import ./workshop
 
-pub type Action = move(Direction) | slide(Direction) | place(Piece) | switch_typing | backspace | undo
+pub type Action =
+  | move(Direction)
+  | slide(Direction)
+  | place(Piece)
+  | switch_typing
+  | backspace
+  | undo
 
 // Some keyboards make the symbols hard to type, so each piece has a digit as well.
 pub const all: List<Command<Action>> = [
@@ -27,7 +33,11 @@ pub const all: List<Command<Action>> = [
   Command { id: Action.place(:seed), label: "Seed (*)", keys: "6" },
   Command { id: Action.place(:nest), label: "Nest (^)", keys: "7" },
   Command { id: Action.place(:ant), label: "Ant (@)", keys: "8" },
-  Command { id: Action.backspace, label: "Take back a letter just typed, or else rub out", keys: "backspace" },
+  Command {
+    id: Action.backspace,
+    label: "Take back a letter just typed, or else rub out",
+    keys: "backspace",
+  },
   Command { id: Action.undo, label: "Undo a change", keys: "mod+z" },
 ]
 

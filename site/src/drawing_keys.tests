@@ -1,6 +1,6 @@
 // Whether a key is for the board, or for the control that has the focus.
 import test_tabs { BrowserTab, css }
-import ./helpers { choose, open_game }
+import ./helpers { choose, open_game, tab_to }
 import ./rules/board { detour, hop }
 import ./workshop { open_editor, press_keys, saved_draft, set_draft, size, square }
 
@@ -83,4 +83,25 @@ test "digits and arrows choose the size in a list that's tabbed to, even after a
   handle(tab, "Columns", :escape)
   tab.press("2")
   expect size(tab) == "10 by 5" and top_row(tab) == "~ . . . . . . . . ."
+}
+
+test "Enter and Space are for the board after a click, and for a button that's tabbed to" {
+  set_time_limit(120s)
+  tab = open_editor()
+  press_keys(tab, "a b c")
+  for (button, key, row) in [
+    ("Undo", "enter", "A B . . . . . . ."),
+    ("Spider", "enter", "A B . # . . . . ."),
+    ("Slide right", "space", ". A B # # . . . ."),
+  ] {
+    tab.click(button)
+    tab.press(key)
+    expect top_row(tab) == row
+  }
+
+  tab_to(tab, "Undo")
+  tab.press("enter")
+  expect top_row(tab) == ". A B . # . . . ."
+  tab.press("space")
+  expect top_row(tab) == "A B . # . . . . ."
 }
