@@ -1,7 +1,10 @@
 // Whether a key is for the board, or for the control that has the focus.
-import test_tabs { BrowserTab, css }
+import test_tabs { BoundingBox, BrowserTab, css }
 import ./helpers { choose, open_game, tab_to }
-import ./rules/board { detour, hop }
+import ./rules/board { board_of, detour, hop, map_of }
+import ./rules/grid { Spot }
+import ./sharing { try_route }
+import ./wording
 import ./workshop { open_editor, press_keys, saved_draft, set_draft, size, square }
 
 with test_tabs
@@ -104,4 +107,57 @@ test "Enter and Space are for the board after a click, and for a button that's t
   expect top_row(tab) == ". A B . # . . . ."
   tab.press("space")
   expect top_row(tab) == "A B . # . . . . ."
+}
+
+// Clicks the middle of a control, and closes any dialog or list that opens, with a Tab on the way.
+fn click_and_close(tab: BrowserTab, control: BoundingBox) {
+  tab.point_at(css("body"), control.x + control.width / 2.0, control.y + control.height / 2.0)
+  tab.pointer_down()
+  tab.pointer_up()
+  if tab.count(css("dialog")) > 0 { press_keys(tab, "tab tab escape") }
+  if tab.count(css("select:open")) > 0 { tab.press("tab") }
+}
+
+fn chosen_piece(tab: BrowserTab) -> Piece? {
+  label = tab.texts(css(".brushes [aria-pressed=true]")).join("")
+  "._~#&*^@".bytes
+    .filter_map(symbol => Piece.from_symbol(symbol))
+    .first_where(piece => wording.name_of(piece) == label)
+}
+
+test "after a click on any control, Enter and Space put down the chosen piece and do no more" {
+  set_time_limit(5m)
+  key = each("enter", "space")
+  tab = open_editor(hop)
+  tab.resize(800, 700)
+  try_route(tab, "west ANT")
+  tab.click("Back to drawing")
+
+  // One letter stands for them all. Share comes first, since it goes at the first change.
+  share = tab.bounding_box("Share")
+  others = css("button:not(.letter, .trial *), .letter:first-child, select")
+  for control in [share] + tab.bounding_boxes(others) {
+    tab.click("Toad")
+    click_and_close(tab, control)
+    var expected = board_of(saved_draft(tab))
+    if chosen_piece(tab) is some(piece) {
+      expected = expected.with_piece(Spot { x: 0, y: 0 }, piece)
+    }
+
+    switches = tab.texts(css("[aria-pressed=true]"))
+    for pressed in ["shift+{key}", key] { tab.press(pressed) }
+    expect saved_draft(tab) == map_of(expected) and tab.count(css("dialog, select:open")) == 0
+    expect tab.texts(css("[aria-pressed=true]")) == switches
+    press_keys(tab, "up left 1")
+  }
+}
+
+test "Enter puts nothing down once it has used up an Undo that was tabbed to" {
+  set_time_limit(120s)
+  tab = open_editor()
+  tab.click("Spider")
+  tab.press("enter")
+  tab_to(tab, "Undo")
+  press_keys(tab, "enter enter")
+  expect square(tab) == "Column 1, row 1: Moss" and tab.is_disabled("Undo")
 }
