@@ -5,6 +5,7 @@ import widgets/dialog
 import widgets/tooltips
 import ./commands
 import ./drawing_keys
+import ./focus
 import ./kept
 import ./levels/daily
 import ./levels/written { WrittenLevel }
@@ -117,8 +118,8 @@ view Page() {
     class="game dark"
     class.drawing={play.is_drawing}
     on.keydown={if play.is_drawing { drawing_keys.press(event) } else { commands.press(event) }}
-    on.keyup={commands.note_tab(event)}
-    on.pointerdown={commands.note_pointer()}
+    on.keyup={focus.note_release(event)}
+    on.pointerdown={focus.note_pointer()}
   >
     <Backdrop/>
     <header>

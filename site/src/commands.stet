@@ -1,5 +1,6 @@
 // The keyboard. Letters spell, and every other key is in this list, which the help shows too.
 import widgets/shortcuts { Command }
+import ./focus
 import ./play
 import ./rules/grid { Direction }
 
@@ -19,26 +20,17 @@ pub const all: List<Command<Action>> = [
 
 var listener = shortcuts.Listener()
 
-// Whether the pointer has been pressed more recently than Tab.
-var is_pointing = false
-
-pub fn note_pointer() { @is_pointing = true }
-
-// A Tab that comes into the page from the browser's own bar is only heard as it's let go.
-pub fn note_tab(event: KeyEvent) {
-  if event.key == "Tab" { @is_pointing = false }
-}
-
-// Enter presses a button that the player has tabbed to, or that's offered once the ant is home. A
-// click leaves the focus on a button too, but Enter still means "bite" then.
-fn is_enter_for_button() -> Bool {
-  play.is_home or (not @is_pointing and not Window.find("button:focus", "").is_empty())
-}
-
 pub fn press(event: KeyEvent) {
-  note_tab(event)
+  focus.note_press(event)
   if event.in_text_field { return }
-  if event.key == "Enter" and is_enter_for_button() { return }
+
+  // Enter presses a button that the player has tabbed to, or that's offered once the ant is home.
+  // It presses no other, even with Shift held.
+  if event.key == "Enter" {
+    if play.is_home or focus.is_on_tabbed_button() { return }
+    event.prevent_default()
+  }
+
   if @listener.press(event, all) is some(chosen) {
     // Each hint costs stars, so each takes a press of its own.
     if chosen != :hint or not event.repeat { run(chosen) }

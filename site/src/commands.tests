@@ -73,7 +73,7 @@ test "after a click on any button, Enter takes the bite that's ready or does not
   }
 }
 
-test "a Tab in a dialog, or one that switches windows, doesn't give Enter to a clicked button" {
+test "a Tab in a dialog, or one that switches tabs, doesn't give Enter to a clicked button" {
   tab = open_game()
   spell(tab, "ANT")
   tab.click("Levels")
@@ -81,7 +81,7 @@ test "a Tab in a dialog, or one that switches windows, doesn't give Enter to a c
     0 => for key in ["tab", "escape"] { tab.press(key) }
     else => {
       tab.click("Close")
-      tab.press("alt+tab")
+      tab.press("ctrl+tab")
     }
   }
 

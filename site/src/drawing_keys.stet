@@ -10,6 +10,7 @@ pub type Action =
   | move(Direction)
   | slide(Direction)
   | place(Piece)
+  | press
   | switch_typing
   | backspace
   | undo
@@ -33,6 +34,8 @@ pub const all: List<Command<Action>> = [
   Command { id: Action.place(:seed), label: "Seed (*)", keys: "6" },
   Command { id: Action.place(:nest), label: "Nest (^)", keys: "7" },
   Command { id: Action.place(:ant), label: "Ant (@)", keys: "8" },
+  Command { id: Action.press, label: "The chosen piece", keys: "enter" },
+  Command { id: Action.press, label: "The chosen piece", keys: "space" },
   Command {
     id: Action.backspace,
     label: "Take back a letter just typed, or else rub out",
@@ -45,6 +48,13 @@ var listener = shortcuts.Listener()
 
 pub fn press(event: KeyEvent) {
   focus.note_press(event)
+
+  // These press no button but one that's been tabbed to, even with Shift held.
+  if event.key is "Enter" | " " {
+    if not focus.is_with_board() { return }
+    event.prevent_default()
+  }
+
   is_on_clicked_list = focus.is_on_clicked_list()
   if is_on_clicked_list and works_a_list(event) { event.prevent_default() }
 
@@ -67,7 +77,7 @@ pub fn press(event: KeyEvent) {
 // Whether a closed list would open at this key, or change. The browser keeps its own shortcuts.
 fn works_a_list(event: KeyEvent) -> Bool {
   match event.key {
-    "ArrowUp" | "ArrowDown" | "Home" | "End" | "PageUp" | "PageDown" | "F4" | "Enter" => true
+    "ArrowUp" | "ArrowDown" | "Home" | "End" | "PageUp" | "PageDown" | "F4" => true
     else => event.key.char_count() == 1 and not (event.ctrl or event.meta or event.alt)
   }
 }
@@ -83,6 +93,7 @@ fn run(chosen: Action) {
     :move(direction) => workshop.move(direction)
     :slide(direction) => workshop.slide(direction)
     :place(piece) => workshop.place(piece)
+    :press => workshop.press_square(workshop.cursor)
     :switch_typing => workshop.set_typing(if workshop.typing == :east { :south } else { :east })
     :backspace => workshop.backspace()
     :undo => workshop.undo()

@@ -66,7 +66,7 @@ test "however a clicked list was closed, each key does just what it does on the 
   set_time_limit(5m)
   (tab, twin) = (open_editor(detour), open_twin(detour))
   drawing = "q # " + all.map(command => command.keys.replace("mod", "ctrl")).join(" ")
-  keys = "{drawing} 0 9 home end pageup pagedown f4 alt+down alt+up enter space"
+  keys = "{drawing} 0 9 home end pageup pagedown f4 alt+down alt+up"
   for i, key in keys.words().list() {
     handle(tab, ["Columns", "Rows"][i / Handling.all.size % 2], Handling.all[i % Handling.all.size])
     for seen in [tab, twin] { seen.press(key) }

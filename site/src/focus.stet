@@ -1,16 +1,38 @@
 // How the focus came to a control. A click leaves it there just as Tab does, but the keys are then
 // still for the board.
 
+// Whether the pointer has been pressed more recently than Tab.
+var is_pointing = false
+
 // Whether Columns or Rows has been clicked since Tab was last pressed. The page doesn't hear a key
 // that's pressed in an open list, so a Tab that only closes one doesn't count.
 var was_list_clicked = false
 
+pub fn note_pointer() { @is_pointing = true }
 pub fn note_list_click() { @was_list_clicked = true }
 
+// With Ctrl or Meta, Tab goes to another tab or window, and the focus stays where it was.
+fn is_tab(event: KeyEvent) -> Bool { event.key == "Tab" and not event.ctrl and not event.meta }
+
 pub fn note_press(event: KeyEvent) {
-  if event.key == "Tab" { @was_list_clicked = false }
+  if not is_tab(event) { return }
+  @is_pointing = false
+  @was_list_clicked = false
 }
 
-fn is_on(selector: Str) -> Bool { not Window.find("{selector}:focus", "").is_empty() }
+// A Tab that comes into the page from the browser's own bar is only heard as it's let go. So is one
+// with Alt that brings the window back, or one in a dialog, but those leave the focus on whatever
+// was clicked.
+pub fn note_release(event: KeyEvent) {
+  if is_tab(event) and not event.alt and not has("dialog") { @is_pointing = false }
+}
 
-pub fn is_on_clicked_list() -> Bool { @was_list_clicked and is_on("select") }
+fn has(selector: Str) -> Bool { not Window.find(selector, "").is_empty() }
+
+pub fn is_on_clicked_list() -> Bool { @was_list_clicked and has("select:focus") }
+pub fn is_on_tabbed_button() -> Bool { not @is_pointing and has("button:focus") }
+
+// Whether the focus is on the board, or only a click has taken it away.
+pub fn is_with_board() -> Bool {
+  if has("select:focus") { @was_list_clicked } else { @is_pointing or has("#board:focus") }
+}

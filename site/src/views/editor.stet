@@ -58,8 +58,6 @@ view Sheet() {
     class="stage"
     role="presentation"
     on.click={if spot_under(event) is some(spot) { workshop.press_square(spot) }}
-    on.keydown.enter={workshop.press_square(workshop.cursor)}
-    on.keydown.space.prevent={workshop.press_square(workshop.cursor)}
   >
     <canvas
       id="board"
