@@ -42,6 +42,10 @@ fn nearest_on(drawn: Board, spot: Spot) -> Spot {
 }
 
 pub fn Draft.move_to(edit self, spot: Spot) {
+  claim @board == old @board and @route == old @route
+  claim if @board.at(spot) is not none { @cursor == spot }
+  claim if @cursor == old @cursor { identical(self, old self) } else { @run.is_empty() }
+
   next = nearest_on(@board, spot)
   if next == @cursor { return }
   @end_run()
@@ -53,6 +57,7 @@ pub fn Draft.move_to(edit self, spot: Spot) {
 pub fn Draft.change(edit self, next: Board) {
   claim @board == next
   claim if next == old @board { identical(self, old self) } else { @route is none }
+  claim next == old @board or @run.is_empty()
 
   if next == @board { return }
   @history.record(@board)
@@ -69,6 +74,10 @@ fn Draft.set_board(edit self, next: Board) {
 }
 
 pub fn Draft.type_letter(edit self, letter: Letter, onward: Direction) {
+  claim @board == (old @board).with_piece(old @cursor, :letter(letter))
+  claim @board == old @board or @route is none
+  claim @run == old @run + [Untyped { board: old @board, cursor: old @cursor }]
+
   var run = replace(edit @run, [])
   run.push(Untyped { board: @board, cursor: @cursor })
   @change(@board.with_piece(@cursor, :letter(letter)))
@@ -78,6 +87,14 @@ pub fn Draft.type_letter(edit self, letter: Letter, onward: Direction) {
 
 // This takes back the last letter of the run. With none, it rubs out the cursor's square.
 pub fn Draft.backspace(edit self) {
+  claim if (old @run).last() is some(earlier) {
+    @board == earlier.board and @cursor == earlier.cursor and old @run == @run + [earlier]
+  } else {
+    @board == (old @board).with_piece(old @cursor, :moss) and @cursor == old @cursor
+  }
+
+  claim @board == old @board or @route is none
+
   var run = replace(edit @run, [])
   if run.pop() is some(earlier) {
     @change(earlier.board)
@@ -91,8 +108,28 @@ pub fn Draft.backspace(edit self) {
 
 pub fn Draft.end_run(edit self) { @run.clear() }
 
+// The draft that a resize starts from.
+spec fn Draft.unresized(self) -> Draft { @before_resize?.value else self }
+
 // Each size takes the place of the last, until the resize is ended or anything else changes.
 pub fn Draft.resize(edit self, width: Columns, height: Rows) {
+  spec first = (old self).unresized()
+  claim @board == first.board.resized(width, height) and @unresized().board == first.board
+
+  // Whatever sizes came before, no square inside this one is lost.
+  claim every spot: Spot {
+    if spot.x < width and spot.y < height and first.board.at(spot) is some(piece) {
+      @board.at(spot) == piece
+    }
+  }
+
+  // The size that it began with is no change at all, and any other takes away the link.
+  claim if width == first.board.width() and height == first.board.height() {
+    identical(self, Draft { ..first, before_resize: @before_resize })
+  } else {
+    @route is none
+  }
+
   @cancel_resize()
   earlier = Frozen.of(copy self)
   @change(@board.resized(width, height))
@@ -128,7 +165,7 @@ pub fn Draft.way_home(self) -> List<Stride>? {
 pub fn Draft.can_undo(self) -> Bool { @history.can_undo() }
 
 pub fn Draft.undo(edit self) {
-  claim identical(self, old self) or @route is none
+  claim identical(self, old self) or (@route is none and @run.is_empty())
 
   if not @can_undo() { return }
   var earlier = copy @board
