@@ -71,10 +71,10 @@ claim before shelf.remove(_) { dialog.confirm returned true }
 claim before kept.forget(_) { dialog.confirm returned true }
 claim before progress.forget(_) { dialog.confirm returned true }
 
-// Nor does a copy replace a drawing that's kept nowhere else. The second claim stops a handler from
-// putting a whole board in the draft's place by any other way.
+// Nor does a copy replace a drawing that's kept nowhere else. The second claim stops a new caller
+// from going around `open_copy`.
 claim before workshop.open_copy(_) {
-  workshop.has_only_copy returned false or dialog.confirm returned true
+  workshop.has_unlisted_drawing returned false or dialog.confirm returned true
 }
 
 claim never uses workshop.change except [

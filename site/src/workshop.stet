@@ -86,7 +86,7 @@ pub fn open() {
 
 // Whether the draft has a drawing that's kept nowhere else. It reads what's stored, since a try
 // doesn't follow other tabs.
-pub fn has_only_copy() -> Bool {
+pub fn has_unlisted_drawing() -> Bool {
   latest = stored_board() else @drawn
   not latest.is_all_moss() and not shelf.has(latest)
 }

@@ -1,5 +1,5 @@
-// The board that's being drawn, every earlier one since the page loaded, and whether the ant has
-// got home on it since it last changed, other than by sliding.
+// The board that's being drawn, its cursor, every earlier board since the page loaded, and whether
+// the ant has got home on it since it last changed, other than by sliding.
 import extra/undo { History }
 import ./board { Board, Columns, Rows }
 import ./game { Bite }

@@ -38,7 +38,7 @@ pub view LevelPicker(on.close) {
   action remake(original: Board) {
     skip if running
 
-    if workshop.has_only_copy() {
+    if workshop.has_unlisted_drawing() {
       detail = "Your drawing is kept nowhere else. Undo can bring it back, but not after a reload."
       question = "Replace your draft?"
       if not await dialog.confirm(question, detail, accept: "Replace", is_destructive: true) {

@@ -64,7 +64,7 @@ view SizeList(label: Str, size: Int, most: Int, on.choose: Int) {
       on.change={
         on.choose(value)
 
-        // A size that's picked from the open list isn't being passed through.
+        // With no key down, it was picked from the open list, so it isn't being passed through.
         if not @is_key_down { workshop.keep_size() }
       }
       on.keydown={press(event)}
