@@ -114,7 +114,7 @@ spec fn Draft.unresized(self) -> Draft { @before_resize?.value else self }
 // Each size takes the place of the last, until the resize is ended or anything else changes.
 pub fn Draft.resize(edit self, width: Columns, height: Rows) {
   spec first = (old self).unresized()
-  claim @board == first.board.resized(width, height) and @unresized().board == first.board
+  claim @board == first.board.resized(width, height) and identical(@unresized(), first)
 
   // Whatever sizes came before, no square inside this one is lost.
   claim every spot: Spot {
@@ -127,7 +127,7 @@ pub fn Draft.resize(edit self, width: Columns, height: Rows) {
   claim if width == first.board.width() and height == first.board.height() {
     identical(self, Draft { ..first, before_resize: @before_resize })
   } else {
-    @route is none
+    @route is none and @run.is_empty()
   }
 
   @cancel_resize()
@@ -146,6 +146,7 @@ pub fn Draft.end_resize(edit self) { @before_resize = none }
 pub fn Draft.slide(edit self, direction: Direction) {
   claim @board == (old @board).slid(direction) and @route == old @route
   claim if @board == old @board { identical(self, old self) } else { @named is none }
+  claim @board == old @board or @run.is_empty()
 
   route = copy @route
   @change(@board.slid(direction))
