@@ -1,5 +1,8 @@
 # Reviews
 
+The owner has answered all twelve questions below. The bug, and numbers 2, 8, 9 and 10, are mended.
+README.md gives 6 and 11 as limits, and the rest stay as they are. The blemish is still there.
+
 ## 2027-01-09, at 86ce8eb
 
 I drove the built page in Chromium with real key, mouse and touch events, and found one small bug.
