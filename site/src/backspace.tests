@@ -2,7 +2,8 @@
 import random { Rng }
 import test_tabs { BrowserTab, css }
 import ./helpers { choose }
-import ./rules/board { Board, hop, map_of }
+import ./rules/board { Board }
+import ./rules/samples { hop, map_of }
 import ./workshop { open_editor, press_keys, saved_draft, set_draft, square }
 
 with test_tabs

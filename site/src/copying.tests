@@ -2,7 +2,8 @@
 import test_tabs { BrowserTab, css }
 import ./helpers { choose, remove_row }
 import ./links { link_to }
-import ./rules/board { Board, board_of, detour, hop, map_of }
+import ./rules/board { Board }
+import ./rules/samples { board_of, detour, hop, map_of }
 import ./workshop { open_editor, press_keys, saved_draft }
 
 with test_tabs

@@ -1,8 +1,8 @@
 // Whether a key is for the board, or for the control that has the focus.
 import test_tabs { BoundingBox, BrowserTab, css }
 import ./helpers { choose, open_game, tab_to }
-import ./rules/board { board_of, detour, hop, map_of }
 import ./rules/grid { Spot }
+import ./rules/samples { board_of, detour, hop, map_of }
 import ./sharing { try_route }
 import ./wording
 import ./workshop { open_editor, press_keys, saved_draft, set_draft, size, square }

@@ -2,8 +2,8 @@ import test_tabs { BrowserTab, css, open_blank_tab }
 import ./helpers { bite, choose, open_level, pass_days, spell, status }
 import ./levels/campaign
 import ./links { link_to }
-import ./rules/made { longest_emoji }
 import ./rules/model
+import ./rules/samples { longest_emoji }
 import ./sharing { name_it, spoiled, try_route }
 import ./workshop { saved_draft, set_draft }
 

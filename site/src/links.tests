@@ -1,9 +1,8 @@
 // Opening a link, and playing the level that it holds.
 import test_tabs { css }
 import ./helpers { ant, bite, choose, level_name, open_game, open_level, status, tally }
-import ./rules/board { detour, hop }
-import ./rules/made { long_way, made_of }
 import ./rules/model
+import ./rules/samples { detour, hop, long_way, made_of }
 
 with test_tabs
 

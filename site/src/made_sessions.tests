@@ -4,8 +4,7 @@ import random { Rng }
 import test_tabs { BrowserTab, css }
 import ./helpers { choose, open_game, remove_row, shelved, spell, tally }
 import ./links { link_to }
-import ./rules/board { detour }
-import ./rules/made { long_way }
+import ./rules/samples { detour, long_way }
 import ./sharing { name_it, try_route }
 import ./workshop { set_draft }
 

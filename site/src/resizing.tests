@@ -3,7 +3,7 @@ import random
 import test_tabs { BrowserTab }
 import ./helpers { choose, tab_to }
 import ./links { link_to }
-import ./rules/board { hop }
+import ./rules/samples { hop }
 import ./sharing { try_route }
 import ./workshop { open_editor, press_keys, saved_draft, set_draft, size, square }
 

@@ -2,10 +2,9 @@
 import test_tabs { BrowserTab, css, role }
 import ./helpers { bite, choose, level_name, open_game, shelved, shown_link, status, tab_to, tally }
 import ./links { link_to }
-import ./rules/board { detour, hop, map_of }
 import ./rules/link
-import ./rules/made { long_way, longest_emoji, route_of }
 import ./rules/model
+import ./rules/samples { detour, hop, long_way, longest_emoji, map_of, route_of }
 import ./workshop { open_editor, press_keys, saved_draft, set_draft, type_map }
 
 with test_tabs

@@ -4,8 +4,7 @@ import ./helpers {
   ant, bite, choose, level_name, open_game, remove_row, shelved, shown_link, tally,
 }
 import ./links { link_to }
-import ./rules/board { detour, hop }
-import ./rules/made { long_way, made_of }
+import ./rules/samples { detour, hop, long_way, made_of }
 
 with test_tabs
 

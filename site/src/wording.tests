@@ -1,10 +1,10 @@
 import ./rules/game { Bite }
 import ./rules/hints
-import ./rules/maps { read_map }
+import ./rules/samples { game_on }
 import ./rules/words
 
 test "an ant that reaches the nest too soon is told why it isn't home" {
-  var early = read_map("T A C @ . * ^") else panic("the map can't be read")
+  var early = game_on("T A C @ . * ^")
   early.bite(Bite { facing: :west, word: "CAT" })
   expect describe_aim(Aim { facing: :west }, early)
     == "This is the nest, but you can't go in without every seed."
@@ -18,7 +18,7 @@ test "each hazard is named" {
     (". . #", "in a spider's web"),
     (". . . &", "within a toad's reach"),
   )
-  risky = read_map("T A @ {behind}") else panic("the map can't be read")
+  risky = game_on("T A @ {behind}")
   expect describe_aim(Aim { facing: :west, picks: [1, 2] }, risky)
     == "A bite of 2 would land you {place}."
 }
@@ -27,7 +27,7 @@ test "whichever listed word leads home, the hints name a polite spelling of it i
   rude = "ASS BUTT COCK COCKS CRAP DAMN FART ORGY PRICK SEX SEXY TIT TITS".words().list()
   polite = Set.of(words.listed.filter(word => not rude.has(word)).map(word => word.bytes.sorted()))
   for word in words.listed {
-    game = read_map("{word}@{".".repeat(word.size - 1)}^") else panic("the map can't be read")
+    game = game_on("{word}@{".".repeat(word.size - 1)}^")
     nudge = describe_hint(hints.next_hint(game, game, none))
     expect nudge == "Face west, and look for a word of {word.size} letters."
 

@@ -1,7 +1,7 @@
 // Drawing a level.
 import test_tabs { BrowserTab, css, open_blank_tab }
 import ./helpers { choose, level_name, open_game }
-import ./rules/board { board_of, detour, hop, map_of }
+import ./rules/samples { board_of, detour, hop, map_of }
 import ./views/clearing { clearing_in }
 
 with test_tabs

@@ -1,6 +1,6 @@
-import ./maps { read_map }
+import ./samples { game_on }
 
-const clearing = read_map("R S O T O @ ~ . . ~ .") else panic("the map can't be read")
+const clearing = game_on("R S O T O @ ~ . . ~ .")
 
 fn typed(letters: Str) -> Aim {
   var aim = Aim { facing: :west }
@@ -36,7 +36,7 @@ test "the preview goes by the farthest letter, and says what's wrong" {
 test "every listed word is ready once it's typed" {
   for word in words.listed {
     ahead = (word.bytes.sorted() + word.bytes).reversed().utf8_lossy()
-    game = read_map("{ahead} @ . . . . .") else panic("the map can't be read")
+    game = game_on("{ahead} @ . . . . .")
     var aim = Aim { facing: :west }
     for letter in word.bytes { expect aim.add_letter(game, letter) }
     expect aim.preview(game)?.verdict == :ready(Bite { facing: :west, word })

@@ -1,31 +1,6 @@
 import random
 import ./maps { read_map }
-
-pub const hop = """
-  . . . . . . .
-  T A N @ ~ ~ ^
-  . . . . . . .
-  """
-
-pub const detour = """
-  . . . O . . .
-  . . . G . . .
-  T A N @ ~ ~ ^
-  . . . . . . .
-  . . . . . . .
-  . . . I . . .
-  . . . T . . .
-  """
-
-pub fn board_of(map: Str) -> Board {
-  rows = map.lines().map(line => line.bytes.filter(byte => byte != ' '))
-  Board.from_bytes(concat([[u8(rows[0].size), u8(rows.size)], rows.flat_map(row => row)]))
-    else panic("the map isn't a board")
-}
-
-pub fn map_of(board: Board) -> Text {
-  board.rows.map(row => row.map(piece => "{Char(piece.symbol())}").join(" ")).join("\n")
-}
+import ./samples { board_of, detour, hop, map_of }
 
 const everything = "A Z . ~\n_ # & *\n* ^ @ ."
 

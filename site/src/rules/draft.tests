@@ -1,9 +1,8 @@
 import random
-import ./board { board_of, hop, map_of }
 import ./grid { Spot }
-import ./made { route_of }
 import ./maps { read_map }
 import ./model
+import ./samples { board_of, hop, map_of, route_of }
 
 test "Undo goes back through every change, however many, and skips what changed nothing" {
   var draft = Draft(Board.blank()), earlier = List<Board>()

@@ -1,7 +1,4 @@
-import ./maps { read_map }
-
-fn game_on(map: Str) -> Game { read_map(map) else panic("the map can't be read") }
-fn west(word: Str) -> Bite { Bite { facing: :west, word } }
+import ./samples { game_on, west }
 
 test "a bite leaves holes, and throws the ant backward over whatever is there" {
   var game = game_on("X T A C @ ~ _ ^")

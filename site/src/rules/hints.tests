@@ -1,10 +1,10 @@
 import random
-import ./maps { read_map }
 import ./model
 import ../levels/campaign
+import ./samples { game_on }
 
 // The way home is CARTS and then TOE. Biting TO instead, and then UP, flies past the nest.
-const start = read_map("S T R A C @ . E O T U P . ^ .") else panic("the map can't be read")
+const start = game_on("S T R A C @ . E O T U P . ^ .")
 
 fn hint_after(words: [Str]) -> Hint? {
   game = try start.after(words.map(word => Bite { facing: :west, word }))
@@ -69,7 +69,7 @@ test "a hint that runs out of effort is unsure, and is never wrong instead" {
 }
 
 test "on the slowest board, a hint and the check for a shorter way both give up" {
-  game = read_map(model.thicket) else panic("the map can't be read")
+  game = game_on(model.thicket)
   expect next_hint(game, game, none) == :unsure and next_hint(game, game, :unsure) == :unsure
   expect shortcut(game, 21) == :unsure
 }
@@ -93,7 +93,7 @@ test "wherever a player gets to on a numbered level, the hint is sure" {
 }
 
 test "wherever a player wanders on a board that's full of words, the hint is sure" {
-  first = read_map(model.chessboard()) else panic("the map can't be read")
+  first = game_on(model.chessboard())
   for variety in 0..40 {
     var rng = random.new(variety), game = copy first
     while rng.choice(model.next_games(game)) is some(next) and not next.is_won() {

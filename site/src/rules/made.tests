@@ -1,26 +1,8 @@
 import random
 import ../levels/campaign
 import ../levels/daily
-import ./board { board_of, detour, hop }
-import ./grid { Direction }
 import ./model
-
-// A route reads like "north GO, west ANT".
-pub fn route_of(text: Str) -> List<Bite> {
-  text.split(',').list().map(part => {
-    [direction, word] = part.words().list() else panic("a bite needs a direction and a word")
-    Bite { facing: Direction.from_name(direction) else panic("there's no such direction"), word }
-  })
-}
-
-pub fn made_of(name: Str, map: Str, route: Str) -> Made {
-  Made.checked(name, board_of(map), strides_of(route_of(route))) else panic("it isn't a level")
-}
-
-pub const long_way = "north GO, south IT, west ANT"
-
-// No emoji has more bytes than this one.
-pub const longest_emoji = "👩🏽‍❤️‍💋‍👨🏿"
+import ./samples { board_of, detour, hop, long_way, longest_emoji, made_of, route_of }
 
 test "par is the number of bites that the maker took" {
   expect made_of("Long", detour, long_way).level.par() == 3

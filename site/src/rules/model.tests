@@ -3,7 +3,7 @@
 import random
 import ./game { Bite, Game }
 import ./grid { Direction }
-import ./maps { read_map }
+import ./samples { game_on }
 
 fn orders(letters: [u8]) -> List<List<u8>> {
   if letters.is_empty() { return [[]] }
@@ -62,7 +62,6 @@ pub fn crowded_map(variety: Int) -> Text {
 pub fn crowded_game(variety: Int) -> Game { game_on(crowded_map(variety)) }
 
 fn map_in(symbols: [u8]) -> Text { symbols.chunks(9).map(row => row.utf8_lossy()).join("\n") }
-fn game_on(map: Str) -> Game { read_map(map) else panic("the map can't be read") }
 
 // The largest board, as a chessboard of O and N. They only spell words of two and four letters, so
 // the one odd bite is ONE, and there are a great many ways to wander without it.

@@ -1,7 +1,5 @@
-import ./maps { read_map }
 import ./model
-
-fn game_on(map: Str) -> Game { read_map(map) else panic("the map can't be read") }
+import ./samples { game_on }
 
 // Fails if the search gives up.
 pub fn best_bite(game: Game) -> Bite? {

@@ -1,4 +1,4 @@
-fn west(word: Str) -> Bite { Bite { facing: :west, word } }
+import ./samples { west }
 
 test "a hint counts once for each position and kind" {
   var tally = Tally()

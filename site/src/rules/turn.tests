@@ -1,8 +1,8 @@
 import ./game { Bite }
-import ./maps { read_map }
+import ./samples { game_on }
 
 fn turn_with(word: Str) -> Turn {
-  var turn = Turn(read_map("T A C @ . . . .") else panic("the map can't be read"), :west)
+  var turn = Turn(game_on("T A C @ . . . ."), :west)
   for letter in word.bytes { _ = turn.add_letter(letter) }
   turn
 }
