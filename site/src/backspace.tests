@@ -1,10 +1,10 @@
 // Taking back letters while drawing.
 import random { Rng }
 import test_tabs { BrowserTab, css }
-import ./helpers { choose }
+import ./editor_helpers { open_editor, saved_draft, set_draft, square }
+import ./helpers { choose, press_keys }
 import ./rules/board { Board }
 import ./rules/samples { hop, map_of }
-import ./workshop { open_editor, press_keys, saved_draft, set_draft, square }
 
 with test_tabs
 

@@ -1,5 +1,5 @@
 import test_tabs { BrowserTab, css }
-import ./helpers { open_game, open_level, spell, spelled, status, tally }
+import ./helpers { choose, click_middle, open_game, open_small_game, spell, spelled, status, tally }
 
 with test_tabs
 
@@ -25,11 +25,9 @@ fn get_ready(tab: BrowserTab) {
   for key in ["?", "?", "enter", "?", "?"] { tab.press(key) }
 }
 
-// The window is small, so that each step is quick to draw.
 fn open_third_level() -> BrowserTab {
-  tab = open_level("Pick Your Bite")
-  tab.resize(360, 700)
-  tab.set_reduced_motion(true)
+  tab = open_small_game(height: 700)
+  choose(tab, "Pick Your Bite")
   get_ready(tab)
   expect tab.count(css("button:disabled")) == 0
   tab
@@ -59,9 +57,7 @@ test "after a click on any button, Enter takes the bite that's ready or does not
   tab = open_third_level()
   for button in tab.bounding_boxes(css("button")) {
     get_ready(tab)
-    tab.point_at(css("body"), button.x + button.width / 2.0, button.y + button.height / 2.0)
-    tab.pointer_down()
-    tab.pointer_up()
+    click_middle(tab, button)
     if tab.is_visible(css("dialog")) { tab.click("Close") }
     (screen, word, is_ready) = (tab.screen(), spelled(tab), tab.is_enabled("Bite!"))
     tab.press("enter")

@@ -1,10 +1,9 @@
 // "Edit a copy", and the draft that it replaces.
 import test_tabs { BrowserTab, css }
-import ./helpers { choose, remove_row }
-import ./links { link_to }
+import ./editor_helpers { open_editor, saved_draft }
+import ./helpers { choose, level_name, press_keys, remove_row }
 import ./rules/board { Board }
-import ./rules/samples { board_of, detour, hop, map_of }
-import ./workshop { open_editor, press_keys, saved_draft }
+import ./rules/samples { board_of, detour, hop, link_to, map_of }
 
 with test_tabs
 
@@ -54,7 +53,7 @@ test "a copy doesn't ask about moss or a listed board, but does about another ta
   expect is_asking(tab)
   for button in ["Cancel", "Close"] { tab.click(button) }
   expect saved_draft(other) == "Q" + hop[1..] and other.is_enabled("Undo")
-  expect helpers.level_name(tab) == "Trying your draft"
+  expect level_name(tab) == "Trying your draft"
 }
 
 test "a copy asks unless the draft is moss of any size, or the very board that's listed" {

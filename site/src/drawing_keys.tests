@@ -1,11 +1,10 @@
 // Whether a key is for the board, or for the control that has the focus.
 import test_tabs { BoundingBox, BrowserTab, css }
-import ./helpers { choose, open_game, tab_to }
+import ./editor_helpers { open_editor, saved_draft, size, square, try_route }
+import ./helpers { click_middle, press_keys, tab_to }
 import ./rules/grid { Spot }
 import ./rules/samples { board_of, detour, hop, map_of }
-import ./sharing { try_route }
 import ./wording
-import ./workshop { open_editor, press_keys, saved_draft, set_draft, size, square }
 
 with test_tabs
 
@@ -22,16 +21,6 @@ test "once a list that was clicked has closed, the drawing keys draw" {
   tab.click("Rows")
   press_keys(tab, "escape 6")
   expect size(tab) == "10 by 3" and top_row(tab) == ". . # Q * . . . . ."
-}
-
-// This is another browser, in which the board keeps the focus. It shows what each key should do.
-fn open_twin(map: Str) -> BrowserTab {
-  twin = open_game(browser: "twin")
-  twin.resize(360, 640)
-  twin.set_reduced_motion(true)
-  set_draft(twin, map)
-  choose(twin, "Make a level")
-  twin
 }
 
 fn drawing_in(tab: BrowserTab) -> Text { "{size(tab)}, {square(tab)}\n{saved_draft(tab)}" }
@@ -64,7 +53,9 @@ fn handle(tab: BrowserTab, list: Str, handling: Handling) {
 
 test "however a clicked list was closed, each key does just what it does on the board" {
   set_time_limit(5m)
-  (tab, twin) = (open_editor(detour), open_twin(detour))
+
+  // In the twin, the board keeps the focus. It shows what each key should do.
+  (tab, twin) = (open_editor(detour), open_editor(detour, browser: "twin"))
   drawing = "q # " + all.map(command => command.keys.replace("mod", "ctrl")).join(" ")
   keys = "{drawing} 0 9 home end pageup pagedown f4 alt+down alt+up"
   for i, key in keys.words().list() {
@@ -111,9 +102,7 @@ test "Enter and Space are for the board after a click, and for a button that's t
 
 // Clicks the middle of a control, and closes any dialog or list that opens, with a Tab on the way.
 fn click_and_close(tab: BrowserTab, control: BoundingBox) {
-  tab.point_at(css("body"), control.x + control.width / 2.0, control.y + control.height / 2.0)
-  tab.pointer_down()
-  tab.pointer_up()
+  click_middle(tab, control)
   if tab.count(css("dialog")) > 0 { press_keys(tab, "tab tab escape") }
   if tab.count(css("select:open")) > 0 { tab.press("tab") }
 }

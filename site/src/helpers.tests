@@ -1,9 +1,19 @@
-import test_tabs { BrowserTab, css, open_tab, wait, role }
+// Opens the page, plays it, and reads what it shows. editor_helpers.tests does that for the editor.
+import test_tabs { BoundingBox, BrowserTab, css, open_tab, wait }
+import ./rules/game { Bite }
 
 // Few frames are drawn, since each takes a while in a browser with no GPU.
 pub fn open_game(address: Str = "/", browser: Str = "tab") -> BrowserTab {
   tab = open_tab(address, browser: browser)
   tab.set_frame_rate(4)
+  tab
+}
+
+// The window is small and still, so that each step is quick to draw.
+pub fn open_small_game(width: Int = 360, height: Int = 640, browser: Str = "tab") -> BrowserTab {
+  tab = open_game(browser: browser)
+  tab.resize(width, height)
+  tab.set_reduced_motion(true)
   tab
 }
 
@@ -34,15 +44,35 @@ pub fn tab_to(tab: BrowserTab, target: Str) {
   panic("Tab doesn't reach it")
 }
 
+pub fn click_middle(tab: BrowserTab, box: BoundingBox) {
+  tab.point_at(css("body"), box.x + box.width / 2.0, box.y + box.height / 2.0)
+  tab.pointer_down()
+  tab.pointer_up()
+}
+
+pub fn press_keys(tab: BrowserTab, keys: Str) {
+  for key in keys.words() { tab.press(key) }
+}
+
 pub fn spell(tab: BrowserTab, word: Str) {
   for letter in word.lower_ascii().chars { tab.press("{letter}") }
 }
 
+// Turns by an arrow key, and waits for the ant to land.
 pub fn bite(tab: BrowserTab, arrow: Str, word: Str) {
   tab.press(arrow)
   spell(tab, word)
   tab.press("enter")
   wait(1500ms)
+}
+
+// Turns by the Face buttons, and waits for no flight.
+pub fn play_route(tab: BrowserTab, route: [Bite]) {
+  for step in route {
+    tab.click("Face {step.facing.name}")
+    spell(tab, step.word)
+    tab.press("enter")
+  }
 }
 
 pub fn status(tab: BrowserTab) -> Text { tab.texts(css(".jaws [role=status]")).join("") }

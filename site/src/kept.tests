@@ -1,7 +1,7 @@
 // Coming back to a level, after a reload or a visit to another.
 import test_tabs { css }
 import ./helpers {
-  ant, bite, choose, level_name, open_game, open_level, pass_days, spell, spelled, status, marked,
+  ant, bite, choose, level_name, marked, open_game, open_level, pass_days, spell, spelled, status,
   tally,
 }
 

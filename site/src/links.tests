@@ -1,17 +1,14 @@
 // Opening a link, and playing the level that it holds.
 import test_tabs { css }
 import ./helpers { ant, bite, choose, level_name, open_game, open_level, status, tally }
+import ./rules/link
 import ./rules/model
-import ./rules/samples { detour, hop, long_way, made_of }
+import ./rules/samples { detour, hop, link_to, long_way }
 
 with test_tabs
 
 const refusal =
   "That link can't be opened. It's cut short or damaged, or its route doesn't get home."
-
-pub fn link_to(name: Str, map: Str, route: Str) -> Text {
-  "/#{link.write(made_of(name, map, route))}"
-}
 
 test "a link opens its level, whose stars aren't among the 60" {
   tab = open_game(link_to("Zoë's <b>hop</b> & 50% #1", hop, "west ANT"))

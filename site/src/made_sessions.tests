@@ -2,11 +2,9 @@
 // with a plain account of what it should show. Every level has the same name as a numbered one.
 import random { Rng }
 import test_tabs { BrowserTab, css }
-import ./helpers { choose, open_game, remove_row, shelved, spell, tally }
-import ./links { link_to }
-import ./rules/samples { detour, long_way }
-import ./sharing { name_it, try_route }
-import ./workshop { set_draft }
+import ./editor_helpers { name_it, set_draft, try_route }
+import ./helpers { choose, open_small_game, play_route, remove_row, shelved, tally }
+import ./rules/samples { detour, link_to, long_way, route_of }
 
 with test_tabs
 
@@ -14,7 +12,7 @@ type Step = open_link | make | choose_row | bite | hint | remove | reload | swit
 
 // These differ by one square, and are all played in the same way.
 const boards: List<Text> = [detour, "Q" + detour[1..], "~" + detour[1..]]
-const way: List<(Text, Text)> = [("north", "GO"), ("south", "IT"), ("west", "ANT")]
+const way = route_of(long_way)
 
 // `hinted` has the number of bites that had been taken at each hint.
 data Record { bites: Int = 0, hinted: Set<Int> = Set() }
@@ -75,10 +73,7 @@ fn Session.play(edit self, step: Step, edit rng: Rng) -> Bool {
     }
     :bite => {
       var moved = copy (@seat.open else return false)
-      (facing, word) = way[moved.record.bites]
-      tab.click("Face {facing}")
-      spell(tab, word)
-      tab.press("enter")
+      play_route(tab, [way[moved.record.bites]])
       moved.record.bites += 1
       @note_move(moved)
     }
@@ -124,17 +119,11 @@ fn Session.check(self) {
   expect tally(@seat.tab) == "Bites {level.record.bites}, Par {level.par}{hints}"
 }
 
-fn take_seat() -> Seat {
-  tab = open_game()
-  tab.resize(320, 480)
-  tab.set_reduced_motion(true)
-  Seat { tab }
-}
-
 test "whatever is done with one made level, no other level's stars, bites or hints change" {
   set_time_limit(5m)
   var rng = random.new(each(0..2)), taken = Set<Step>(), most_stars = 0
-  var session = Session { seat: take_seat(), other_seat: take_seat() }
+  seats = List.filled_by(2, _ => Seat { tab: open_small_game(320, 480) })
+  var session = Session { seat: seats[0], other_seat: seats[1] }
   session.other_seat.tab.hide()
 
   // Bites come more often, so that levels get finished.
@@ -155,7 +144,7 @@ test "whatever is done with one made level, no other level's stars, bites or hin
 
 test "random steps in the editor and in a try never make the page panic" {
   set_time_limit(120s)
-  tab = take_seat().tab
+  tab = open_small_game(320, 480)
   set_draft(tab, detour)
   choose(tab, "Make a level")
   if each(false, true) { try_route(tab, "west ANT") }

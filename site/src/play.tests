@@ -1,6 +1,7 @@
 import test_tabs { css, wait }
 import ./helpers {
-  bite, choose, level_name, open_game, open_level, pass_days, spelled, status, tally,
+  bite, choose, level_name, open_game, open_level, pass_days, play_route, spell, spelled, status,
+  tally,
 }
 import ./levels/campaign
 
@@ -40,7 +41,7 @@ test "a hint won't spell a rude word, and isn't counted then, but the player may
     expect status(tab) == "Face east, and look for a word of 4 letters. I won't spell this one."
   }
 
-  helpers.spell(tab, "TITS")
+  spell(tab, "TITS")
   tab.press("enter")
   expect tab.texts(css(".bitten li")) == ["IT", "TITS"]
   pass_days(tab, 1)
@@ -118,12 +119,7 @@ test "every level's route can be played through on the page" {
   set_time_limit(5m)
   tab = open_game()
   for puzzle in campaign.levels {
-    for step in puzzle.checked().route {
-      tab.click("Face {step.facing.name}")
-      helpers.spell(tab, step.word)
-      tab.press("enter")
-    }
-
+    play_route(tab, puzzle.checked().route)
     wait(2s)
     expect tab.is_visible(puzzle.name) and tab.is_visible("Home!")
     tab.press("enter")

@@ -1,11 +1,9 @@
 // Choosing a size in Columns or Rows.
 import random
 import test_tabs { BrowserTab }
-import ./helpers { choose, tab_to }
-import ./links { link_to }
-import ./rules/samples { hop }
-import ./sharing { try_route }
-import ./workshop { open_editor, press_keys, saved_draft, set_draft, size, square }
+import ./editor_helpers { open_editor, saved_draft, set_draft, size, square, try_route }
+import ./helpers { press_keys, tab_to }
+import ./rules/samples { hop, link_to }
 
 with test_tabs
 

@@ -2,7 +2,7 @@
 import random { Rng }
 import test_tabs { BrowserTab, css }
 import time { Date }
-import ./helpers { ant, level_name, open_game, spell, spelled, tally }
+import ./helpers { ant, level_name, open_small_game, play_route, spelled, tally }
 import ./levels/campaign
 import ./levels/daily
 import ./rules/game { Bite, Game }
@@ -66,10 +66,8 @@ fn Session.bite_like(edit self, bite: Bite, edit rng: Rng) {
   }
 
   word = rng.choice(spellings) else panic("the word isn't listed")
-  @seat.tab.click("Face {bite.facing.name}")
   @seat.tab.press("escape")
-  spell(@seat.tab, word)
-  @seat.tab.press("enter")
+  play_route(@seat.tab, [Bite { ..bite, word }])
   @seat.record.bites.push(Bite { ..bite, word })
   @note_move()
 }
@@ -158,20 +156,13 @@ fn Seat.check(self) {
   expect @tab.count(css(".home .earned")) == stars
 }
 
-// The window is small and still, so that each step is quick to draw.
-fn take_seat(level: Level) -> Seat {
-  tab = open_game()
-  tab.resize(320, 480)
-  tab.set_reduced_motion(true)
-  Seat { tab, level }
-}
-
 test "whatever is done in two tabs, each level is as the player left it, with each hint counted once" {
   set_time_limit(5m)
   levels = campaign.levels[..4].map(puzzle => puzzle.checked())
     + [daily.level_on(Date { year: 2027, month: 3, day: 1 })]
   var rng = random.new(each(0..3)), taken = Set<Step>()
-  var session = Session { seat: take_seat(levels[0]), other_seat: take_seat(levels[0]) }
+  seats = List.filled_by(2, _ => Seat { tab: open_small_game(320, 480), level: levels[0] })
+  var session = Session { seat: seats[0], other_seat: seats[1] }
   session.other_seat.tab.hide()
   for _ in 0..120 {
     step = Step.all[rng.below(Step.all.size)]

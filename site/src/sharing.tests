@@ -1,28 +1,14 @@
 // Trying a draft, naming it, and sending its link to another browser.
 import test_tabs { BrowserTab, css, role }
-import ./helpers { bite, choose, level_name, open_game, shelved, shown_link, status, tab_to, tally }
-import ./links { link_to }
+import ./editor_helpers { name_it, open_editor, saved_draft, set_draft, try_route, type_map }
+import ./helpers {
+  ant, bite, choose, level_name, open_game, press_keys, shelved, shown_link, status, tab_to, tally,
+}
 import ./rules/link
 import ./rules/model
-import ./rules/samples { detour, hop, long_way, longest_emoji, map_of, route_of }
-import ./workshop { open_editor, press_keys, saved_draft, set_draft, type_map }
+import ./rules/samples { detour, hop, link_to, long_way, longest_emoji, map_of }
 
 with test_tabs
-
-pub fn try_route(tab: BrowserTab, route: Str) {
-  tab.click("Try it")
-  for step in route_of(route) {
-    tab.click("Face {step.facing.name}")
-    helpers.spell(tab, step.word)
-    tab.press("enter")
-  }
-}
-
-pub fn name_it(tab: BrowserTab, name: Str) -> Text {
-  tab.type("Name", name)
-  tab.click("Get link")
-  shown_link(tab)
-}
 
 fn share(tab: BrowserTab, route: Str, name: Str) -> Text {
   try_route(tab, route)
@@ -200,7 +186,7 @@ test "a copy replaces the draft, which Undo brings back, and leaves its level as
   expect saved_draft(tab) == hop
 }
 
-fn ant_at(tab: BrowserTab) -> Text { helpers.ant(tab).cut_last(',').0 }
+fn ant_at(tab: BrowserTab) -> Text { ant(tab).cut_last(',').0 }
 
 test "after a slide, Share has the same par, and its link opens the board as it now lies" {
   set_time_limit(120s)

@@ -3,8 +3,7 @@ import test_tabs { css, open_blank_tab }
 import ./helpers {
   ant, bite, choose, level_name, open_game, remove_row, shelved, shown_link, tally,
 }
-import ./links { link_to }
-import ./rules/samples { detour, hop, long_way, made_of }
+import ./rules/samples { detour, hop, link_to, long_way, made_of }
 
 with test_tabs
 

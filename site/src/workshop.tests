@@ -1,34 +1,11 @@
 // Drawing a level.
 import test_tabs { BrowserTab, css, open_blank_tab }
-import ./helpers { choose, level_name, open_game }
-import ./rules/samples { board_of, detour, hop, map_of }
+import ./editor_helpers { open_editor, saved_draft, size, square, type_map }
+import ./helpers { ant, choose, level_name, open_game, press_keys }
+import ./rules/samples { detour, hop, map_of }
 import ./views/clearing { clearing_in }
 
 with test_tabs
-
-// The window is small and still, so that each step is quick to draw.
-pub fn open_editor(map: Str? = none) -> BrowserTab {
-  tab = open_game()
-  tab.resize(360, 640)
-  tab.set_reduced_motion(true)
-  if map is some(drawing) { set_draft(tab, drawing) }
-  choose(tab, "Make a level")
-  tab
-}
-
-pub fn set_draft(tab: BrowserTab, map: Str) { tab.store(:local, draft_key, board_of(map).code()) }
-
-pub fn saved_draft(tab: BrowserTab) -> Text {
-  code = tab.stored(:local, draft_key) else return "nothing"
-  map_of(Board.from_code(code) else panic("the draft can't be read"))
-}
-
-pub fn press_keys(tab: BrowserTab, keys: Str) {
-  for key in keys.words() { tab.press(key) }
-}
-
-pub fn square(tab: BrowserTab) -> Text { tab.texts(css(".trial > [role=status]")).join("") }
-pub fn size(tab: BrowserTab) -> Text { "{tab.value("Columns")} by {tab.value("Rows")}" }
 
 const small = ". . .\n. . .\n. . ."
 
@@ -140,17 +117,6 @@ test "Undo takes back a whole resize, Fill or Clear" {
   expect saved_draft(tab) == hop
 }
 
-// Types a map from the top left corner, where the cursor has to be.
-pub fn type_map(tab: BrowserTab, map: Str) {
-  for y, line in map.lines() {
-    if y > 0 { press_keys(tab, "left ".repeat(line.size / 2 + 1) + "down") }
-    for symbol in line.words() {
-      tab.press(symbol.lower_ascii())
-      if symbol[0] is not 'A'..='Z' { tab.press("right") }
-    }
-  }
-}
-
 fn hop_in_row(row: Int) -> Text {
   List
     .filled_by(7, y => if y + 1 == row { ". T A N @ ~ ~ ^ ." } else { ". . . . . . . . ." })
@@ -210,15 +176,15 @@ test "nothing slides in a try, in a level or behind Help, which lists the keys" 
   tab = open_editor(hop)
   tab.click("Try it")
   tab.press("shift+down")
-  expect helpers.ant(tab).starts_with("The ant is in column 4, row 2,")
+  expect ant(tab).starts_with("The ant is in column 4, row 2,")
   expect not tab.is_visible("Slide down")
   tab.click("Back to drawing")
   expect saved_draft(tab) == hop and tab.is_visible("Slide down")
 
   choose(tab, "Packed Lunch")
-  before = helpers.ant(tab)
+  before = ant(tab)
   tab.press("shift+down")
-  expect helpers.ant(tab) == before and not tab.is_visible("Slide down")
+  expect ant(tab) == before and not tab.is_visible("Slide down")
   choose(tab, "Make a level")
   tab.click("Help")
   tab.press("shift+down")

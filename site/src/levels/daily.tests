@@ -1,5 +1,5 @@
 import test_tabs { BrowserTab, css, open_blank_tab, wait }
-import ../helpers { choose, open_game, spell, tally }
+import ../helpers { choose, open_game, play_route, tally }
 import ../rules/words
 
 const test_day = Date { year: 2027, month: 3, day: 1 }
@@ -36,12 +36,7 @@ test "a trail is the same whenever it's grown, and isn't another year's" {
 }
 
 fn play_through(tab: BrowserTab, trail: Level) {
-  for step in trail.route {
-    tab.click("Face {step.facing.name}")
-    spell(tab, step.word)
-    tab.press("enter")
-  }
-
+  play_route(tab, trail.route)
   wait(2s)
 }
 

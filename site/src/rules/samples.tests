@@ -2,6 +2,7 @@
 import ./board { Board }
 import ./game { Bite, Game }
 import ./grid { Direction }
+import ./link
 import ./made { Made, strides_of }
 import ./maps { read_map }
 
@@ -50,4 +51,9 @@ pub fn route_of(text: Str) -> List<Bite> {
 
 pub fn made_of(name: Str, map: Str, route: Str) -> Made {
   Made.checked(name, board_of(map), strides_of(route_of(route))) else panic("it isn't a level")
+}
+
+// The address that opens this level.
+pub fn link_to(name: Str, map: Str, route: Str) -> Text {
+  "/#{link.write(made_of(name, map, route))}"
 }
