@@ -1,9 +1,9 @@
 // "Edit a copy", and the draft that it replaces.
 import test_tabs { BrowserTab, css }
-import ./editor_helpers { open_editor, saved_draft }
-import ./helpers { choose, level_name, press_keys, remove_row }
+import ./editor_helpers { has_link, open_editor, saved_draft, share }
+import ./helpers { bite, choose, level_name, press_keys, remove_row, shelved }
 import ./rules/board { Board }
-import ./rules/samples { board_of, detour, hop, link_to, map_of }
+import ./rules/samples { board_of, detour, hop, link_to, long_way, map_of }
 
 with test_tabs
 
@@ -101,4 +101,17 @@ test "Undo brings back what another tab drew while the question was open" {
   expect saved_draft(other) == hop
   tab.click("Undo")
   expect saved_draft(other) == "Q" + detour[1..]
+}
+
+test "a copy replaces the draft, which Undo brings back, and leaves its level as it was" {
+  tab = open_editor(hop)
+  tab.visit(link_to("Detour", detour, long_way))
+  bite(tab, "up", "GO")
+  for button in ["Levels", "Edit a copy", "Replace"] { tab.click(button) }
+  expect saved_draft(tab) == detour and not has_link(tab)
+  tab.press("q")
+  _ = share(tab, "west ANT", "Detour")
+  expect shelved(tab) == ["Detour", "Detour Under way"]
+  for _ in 0..2 { tab.click("Undo") }
+  expect saved_draft(tab) == hop
 }

@@ -6,6 +6,8 @@ import ./rules/samples { board_of, map_of, route_of }
 
 const draft_key = "draft"
 
+pub const spoiled = "Your way home fails. Slide back, or Try it."
+
 pub fn open_editor(map: Str? = none, browser: Str = "tab") -> BrowserTab {
   tab = open_small_game(browser: browser)
   if map is some(drawing) { set_draft(tab, drawing) }
@@ -43,5 +45,15 @@ pub fn name_it(tab: BrowserTab, name: Str) -> Text {
   shown_link(tab)
 }
 
+// Gets home, names the level and goes back to drawing. Returns the link.
+pub fn share(tab: BrowserTab, route: Str, name: Str) -> Text {
+  try_route(tab, route)
+  address = name_it(tab, name)
+  tab.click("Back to drawing")
+  address
+}
+
+pub fn has_link(tab: BrowserTab) -> Bool { tab.is_visible("Share") or tab.count(css(".share")) > 0 }
+pub fn verdict(tab: BrowserTab) -> Text { tab.texts(css(".share > [role=status]")).join("") }
 pub fn square(tab: BrowserTab) -> Text { tab.texts(css(".trial > [role=status]")).join("") }
 pub fn size(tab: BrowserTab) -> Text { "{tab.value("Columns")} by {tab.value("Rows")}" }

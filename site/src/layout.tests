@@ -1,10 +1,9 @@
 import test_tabs { BrowserTab, css, open_blank_tab }
-import ./editor_helpers { name_it, saved_draft, set_draft, try_route }
+import ./editor_helpers { name_it, saved_draft, set_draft, spoiled, try_route }
 import ./helpers { bite, choose, open_level, pass_days, spell, status }
 import ./levels/campaign
 import ./rules/model
 import ./rules/samples { link_to, longest_emoji }
-import ./sharing { spoiled }
 
 with test_tabs
 

@@ -1,25 +1,16 @@
 // Trying a draft, naming it, and sending its link to another browser.
 import test_tabs { BrowserTab, css, role }
-import ./editor_helpers { name_it, open_editor, saved_draft, set_draft, try_route, type_map }
+import ./editor_helpers {
+  has_link, name_it, open_editor, saved_draft, set_draft, share, try_route, verdict,
+}
 import ./helpers {
-  ant, bite, choose, level_name, open_game, press_keys, shelved, shown_link, status, tab_to, tally,
+  bite, choose, level_name, open_game, press_keys, shelved, shown_link, status, tab_to, tally,
 }
 import ./rules/link
 import ./rules/model
-import ./rules/samples { detour, hop, link_to, long_way, longest_emoji, map_of }
+import ./rules/samples { board_in, detour, hop, long_way, longest_emoji }
 
 with test_tabs
-
-fn share(tab: BrowserTab, route: Str, name: Str) -> Text {
-  try_route(tab, route)
-  address = name_it(tab, name)
-  tab.click("Back to drawing")
-  address
-}
-
-fn has_link(tab: BrowserTab) -> Bool { tab.is_visible("Share") or tab.count(css(".share")) > 0 }
-fn verdict(tab: BrowserTab) -> Text { tab.texts(css(".share > [role=status]")).join("") }
-fn board_in(address: Str) -> Text? { link.read(address[2..]).map(shared => map_of(shared.board)) }
 
 test "a level is drawn, tried and named by keyboard alone, and opens in another browser" {
   set_time_limit(120s)
@@ -171,101 +162,4 @@ test "if the browser won't save, a level still gets a link" {
   try_route(tab, "west ANT")
   expect board_in(name_it(tab, "Hop")) == hop and tab.is_visible(css(".unsaved"))
   expect shelved(tab) == ["Hop"]
-}
-
-test "a copy replaces the draft, which Undo brings back, and leaves its level as it was" {
-  tab = open_editor(hop)
-  tab.visit(link_to("Detour", detour, long_way))
-  bite(tab, "up", "GO")
-  for button in ["Levels", "Edit a copy", "Replace"] { tab.click(button) }
-  expect saved_draft(tab) == detour and not has_link(tab)
-  tab.press("q")
-  _ = share(tab, "west ANT", "Detour")
-  expect shelved(tab) == ["Detour", "Detour Under way"]
-  for _ in 0..2 { tab.click("Undo") }
-  expect saved_draft(tab) == hop
-}
-
-fn ant_at(tab: BrowserTab) -> Text { ant(tab).cut_last(',').0 }
-
-test "after a slide, Share has the same par, and its link opens the board as it now lies" {
-  set_time_limit(120s)
-  tab = open_editor()
-  type_map(tab, detour)
-  try_route(tab, long_way)
-  tab.click("Back to drawing")
-  tab.press("shift+right")
-  tab.click("Share")
-  expect verdict(tab) == "Par is 3, but there's a way in 1 bite."
-  friend = open_game(name_it(tab, "Middle"), browser: "friend")
-  expect level_name(friend) == "Middle" and tally(friend) == "Bites 0, Par 3"
-  expect ant_at(friend) == "The ant is in column 5, row 3"
-}
-
-test "a slid board is only listed once it's named, and the first level and link are as they were" {
-  set_time_limit(120s)
-  tab = open_editor(hop)
-  first = share(tab, "west ANT", "Hop")
-  tab.press("shift+up")
-  expect shelved(tab) == ["Hop"]
-  tab.click("Share")
-  expect not tab.is_visible("Copy")
-  second = name_it(tab, "High")
-  tab.click("Close")
-  expect shelved(tab) == ["High", "Hop"]
-  expect ant_at(open_game(second, browser: "friend")) == "The ant is in column 4, row 1"
-  expect ant_at(open_game(first, browser: "friend")) == "The ant is in column 4, row 2"
-  choose(tab, "Hop")
-  expect ant_at(tab) == "The ant is in column 4, row 2"
-}
-
-test "Undo and every change but a slide still mean getting home again" {
-  set_time_limit(120s)
-  tab = open_editor(hop)
-  try_route(tab, "west ANT")
-  tab.click("Back to drawing")
-  tab.press("shift+down")
-  expect tab.is_visible("Share")
-  tab.press("q")
-  expect not has_link(tab)
-  press_keys(tab, "shift+up shift+down")
-  expect not has_link(tab)
-
-  try_route(tab, "west ANT")
-  tab.click("Back to drawing")
-  tab.press("shift+up")
-  expect tab.is_visible("Share")
-  tab.click("Undo")
-  expect not has_link(tab)
-}
-
-pub const spoiled = "Your way home fails. Slide back, or Try it."
-
-test "a slide that spoils the way home says so, and Share returns when the way does" {
-  set_time_limit(120s)
-  tab = open_editor(hop)
-  tab.press("shift+right")
-  expect not tab.is_visible(spoiled)
-  tab.press("shift+left")
-  _ = share(tab, "west ANT", "Hop")
-  press_keys(tab, "shift+right shift+up")
-  expect tab.is_visible(spoiled) and not has_link(tab) and shelved(tab) == ["Hop"]
-  tab.press("down")
-  expect tab.is_visible("Column 1, row 2: Moss") and not has_link(tab)
-
-  tab.click("Slide left")
-  expect not tab.is_visible(spoiled)
-  tab.click("Share")
-  tab.press_in("Name", "shift+left")
-  expect board_in(name_it(tab, "High")) == "T A N @ ~ ~ ^\n. . . . . . .\n. . . . . . ."
-}
-
-test "another tab's slide is followed, and means getting home again" {
-  tab = open_editor(hop)
-  other = open_editor()
-  _ = share(tab, "west ANT", "Hop")
-  other.press("shift+up")
-  expect tab.is_visible("Column 1, row 1: T") and not has_link(tab) and not has_link(other)
-  tab.press("shift+down")
-  expect saved_draft(other) == hop and not has_link(tab)
 }

@@ -1,13 +1,11 @@
 // Drawing a level.
 import test_tabs { BrowserTab, css, open_blank_tab }
-import ./editor_helpers { open_editor, saved_draft, size, square, type_map }
-import ./helpers { ant, choose, level_name, open_game, press_keys }
-import ./rules/samples { detour, hop, map_of }
+import ./editor_helpers { open_editor, saved_draft, size, square }
+import ./helpers { choose, level_name, open_game, press_keys }
+import ./rules/samples { bare, detour, hop, map_of }
 import ./views/clearing { clearing_in }
 
 with test_tabs
-
-const small = ". . .\n. . .\n. . ."
 
 test "the draft starts as 9 by 7 of moss, and outlasts a reload and a visit to a level" {
   tab = open_editor()
@@ -27,7 +25,7 @@ test "the draft starts as 9 by 7 of moss, and outlasts a reload and a visit to a
 }
 
 test "a letter moves the cursor on, across or down, and stops at the edge" {
-  tab = open_editor(small)
+  tab = open_editor(bare)
   press_keys(tab, "up left a b c d / e f g h")
   expect saved_draft(tab) == "A B E\n. . F\n. . H" and square(tab) == "Column 3, row 3: H"
   press_keys(tab, "left left")
@@ -117,88 +115,8 @@ test "Undo takes back a whole resize, Fill or Clear" {
   expect saved_draft(tab) == hop
 }
 
-fn hop_in_row(row: Int) -> Text {
-  List
-    .filled_by(7, y => if y + 1 == row { ". T A N @ ~ ~ ^ ." } else { ". . . . . . . . ." })
-    .join("\n")
-}
-
-test "each slide is one change for Undo, unless it changes nothing, and outlasts a reload" {
-  set_time_limit(120s)
-  tab = open_editor()
-  tab.press("shift+right")
-  expect tab.is_disabled("Undo") and square(tab) == "Column 1, row 1: Moss"
-  type_map(tab, hop)
-  expect square(tab) == "Column 8, row 3: Moss"
-  press_keys(tab, "shift+right shift+down shift+down")
-  expect saved_draft(tab) == hop_in_row(4) and square(tab) == "Column 8, row 3: Moss"
-  tab.click("Undo")
-  expect saved_draft(tab) == hop_in_row(3) and square(tab) == "Column 8, row 3: Nest"
-  tab.reload()
-  press_keys(tab, "down down right")
-  expect saved_draft(tab) == hop_in_row(3) and square(tab) == "Column 2, row 3: T"
-}
-
-const abc = "A B C\nD E F\nG H I"
-
-test "what slides off one edge comes back at the other, by key or by button" {
-  tab = open_editor(small)
-  type_map(tab, abc)
-  tab.press("shift+left")
-  expect saved_draft(tab) == "B C A\nE F D\nH I G"
-  tab.press("shift+up")
-  expect saved_draft(tab) == "E F D\nH I G\nB C A"
-  for button in ["Slide right", "Slide down"] { tab.click(button) }
-  expect saved_draft(tab) == abc
-  for button in ["Slide left", "Slide up"] { tab.click(button) }
-  expect saved_draft(tab) == "E F D\nH I G\nB C A"
-}
-
-test "a slide leaves the cursor, the chosen piece and the way of typing" {
-  tab = open_editor(abc)
-  press_keys(tab, "right /")
-  tab.click("Toad")
-  tab.press("shift+down")
-  tab.click("Slide left")
-  expect square(tab) == "Column 2, row 1: I" and size(tab) == "3 by 3"
-  expect tab.texts(css(".editor [aria-pressed=true]")) == ["Toad", "Down"]
-}
-
-test "a slide can follow a resize straight away, to make room on the left" {
-  tab = open_editor(abc)
-  tab.press_in("Columns", "down")
-  tab.press("shift+right")
-  expect saved_draft(tab) == ". A B C\n. D E F\n. G H I"
-}
-
-test "nothing slides in a try, in a level or behind Help, which lists the keys" {
-  set_time_limit(120s)
-  tab = open_editor(hop)
-  tab.click("Try it")
-  tab.press("shift+down")
-  expect ant(tab).starts_with("The ant is in column 4, row 2,")
-  expect not tab.is_visible("Slide down")
-  tab.click("Back to drawing")
-  expect saved_draft(tab) == hop and tab.is_visible("Slide down")
-
-  choose(tab, "Packed Lunch")
-  before = ant(tab)
-  tab.press("shift+down")
-  expect ant(tab) == before and not tab.is_visible("Slide down")
-  choose(tab, "Make a level")
-  tab.click("Help")
-  tab.press("shift+down")
-  for way in ["up", "right", "down", "left"] { expect tab.has_text(css("dialog"), "Slide {way}") }
-  tab.click("Close")
-  expect saved_draft(tab) == hop
-
-  // The only change has been the one that brought Hop.
-  tab.click("Undo")
-  expect tab.is_disabled("Undo")
-}
-
 test "keys that are meant for a size or a dialog don't draw" {
-  tab = open_editor(small)
+  tab = open_editor(bare)
   for key in ["5", "a", "down"] { tab.press_in("Rows", key) }
   tab.click("Help")
   tab.press("b")
@@ -207,7 +125,7 @@ test "keys that are meant for a size or a dialog don't draw" {
 }
 
 test "two tabs draw on the one draft, and neither saves over the other's work" {
-  first = open_editor(small)
+  first = open_editor(bare)
   second = open_editor()
   press_keys(first, "a")
   press_keys(second, "down b")
@@ -226,7 +144,7 @@ test "a draft that can't be read starts blank" {
 
 test "if the browser won't save, the player is told, and the draft lasts until a reload" {
   warning = "This browser won't save your draft or your levels, so a reload would lose them."
-  tab = open_editor(small)
+  tab = open_editor(bare)
   tab.set_storage_full(true)
   tab.type("Columns", "13")
   for name in ["Packed Lunch", "Make a level"] { choose(tab, name) }

@@ -6,6 +6,8 @@ import ./link
 import ./made { Made, strides_of }
 import ./maps { read_map }
 
+pub const bare = ". . .\n. . .\n. . ."
+
 pub const hop = """
   . . . . . . .
   T A N @ ~ ~ ^
@@ -56,4 +58,8 @@ pub fn made_of(name: Str, map: Str, route: Str) -> Made {
 // The address that opens this level.
 pub fn link_to(name: Str, map: Str, route: Str) -> Text {
   "/#{link.write(made_of(name, map, route))}"
+}
+
+pub fn board_in(address: Str) -> Text? {
+  link.read(address[2..]).map(shared => map_of(shared.board))
 }
