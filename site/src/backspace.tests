@@ -33,6 +33,14 @@ test "Backspace takes back letters that were typed over each other at the edge" 
   expect saved_draft(tab) == map_of(Board.blank())
 }
 
+test "a try ends a run of letters, so Backspace then rubs out" {
+  tab = open_editor(hop)
+  press_keys(tab, "down p")
+  for button in ["Try it", "Back to drawing"] { tab.click(button) }
+  tab.press("backspace")
+  expect second_row(tab) == "P . N @ ~ ~ ^" and square(tab) == "Column 2, row 2: Moss"
+}
+
 test "Help says what Backspace does" {
   tab = open_editor()
   tab.click("Help")

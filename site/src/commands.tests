@@ -1,7 +1,17 @@
 import test_tabs { BrowserTab, css }
-import ./helpers { choose, click_middle, open_game, open_small_game, spell, spelled, status, tally }
+import ./helpers {
+  choose, click_middle, open_game, open_small_game, press_keys, spell, spelled, status, tally,
+}
 
 with test_tabs
+
+test "a letter spells with Shift held, but not with Ctrl, Alt or Meta" {
+  tab = open_game()
+  press_keys(tab, "ctrl+a alt+a meta+a")
+  expect spelled(tab) == ""
+  tab.press("shift+a")
+  expect spelled(tab) == "A_"
+}
 
 test "Enter on Clear the word clears it, and doesn't bite it" {
   tab = open_game()

@@ -10,6 +10,14 @@ with test_tabs
 
 fn top_row(tab: BrowserTab) -> Text { saved_draft(tab).lines()[0] }
 
+test "a letter draws with Shift held, but not with Ctrl, Alt or Meta" {
+  tab = open_editor()
+  press_keys(tab, "ctrl+a alt+a meta+a")
+  expect square(tab) == "Column 1, row 1: Moss" and tab.is_disabled("Undo")
+  tab.press("shift+a")
+  expect top_row(tab) == "A . . . . . . . ."
+}
+
 test "once a list that was clicked has closed, the drawing keys draw" {
   set_time_limit(120s)
   tab = open_editor(hop)

@@ -1,9 +1,11 @@
 // Coming back to a level, after a reload or a visit to another.
 import test_tabs { css }
+import ./editor_helpers { saved_draft, size, square }
 import ./helpers {
-  ant, bite, choose, level_name, marked, open_game, open_level, pass_days, spell, spelled, status,
-  tally,
+  ant, bite, choose, level_name, marked, open_game, open_level, pass_days, shelved, spell, spelled,
+  status, tally,
 }
+import ./rules/samples { hop }
 
 with test_tabs
 
@@ -140,4 +142,35 @@ test "two tabs keep their own levels' hints, and on one level the last to move i
   bite(second, "right", "LAP")
   first.reload()
   expect first.texts(css(".bitten li")) == ["LAP"] and tally(first) == "Bites 1, Par 3, Hints 2"
+}
+
+// An earlier version wrote these. Never change them: people's browsers hold texts like them.
+const saved_earlier: List<(Text, Text)> = [
+  ("stars", `{"best":{"First Snap":3,"Trail of 2027-03-01":1}}`),
+  (
+    "attempt/Packed Lunch",
+    `{"bites":[{"facing":"west","word":"HAM"}],"hints":{"charges":[{"position":[{"facing":"west","length":3}],"kind":"nudge"}]}}`,
+  ),
+  (
+    "made/board/BwMuLi4uLi4uVEFOQH5-Xi4uLi4uLi4",
+    `{"number":1,"link":"1AQ8HAy4uLi4uLi5UQU5Afn5eLi4uLi4uLkhvcA4b278c5b"}`,
+  ),
+  ("last open", "board/BwMuLi4uLi4uVEFOQH5-Xi4uLi4uLi4"),
+  ("draft", "BwNRLi4uLi4uVEFOQH5-Xi4uLi4uLi4"),
+  ("muted", "true"),
+]
+
+test "what an earlier version saved still opens" {
+  first = open_game()
+  for (key, text) in saved_earlier { first.store(:local, key, text) }
+  tab = open_game()
+  expect level_name(tab) == "Hop" and tab.attribute("Sound", "aria-pressed") == "false"
+  expect marked(tab) == ["Packed Lunch"] and shelved(tab) == ["Hop"]
+  tab.click("Levels")
+  expect tab.is_visible("3 of 60 stars")
+  tab.click(css(".choice", showing: "Packed Lunch"))
+  expect tally(tab) == "Bites 1, Par 3, Seeds 0 of 1, Hints 1"
+  choose(tab, "Make a level")
+  expect square(tab) == "Column 1, row 1: Q" and size(tab) == "7 by 3"
+  expect saved_draft(tab) == "Q" + hop[1..]
 }

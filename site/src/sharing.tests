@@ -1,7 +1,7 @@
 // Trying a draft, naming it, and sending its link to another browser.
 import test_tabs { BrowserTab, css, role }
 import ./editor_helpers {
-  has_link, name_it, open_editor, saved_draft, set_draft, share, try_route, verdict,
+  has_link, name_it, open_editor, saved_draft, set_draft, share, square, try_route, verdict,
 }
 import ./helpers {
   bite, choose, level_name, open_game, press_keys, shelved, shown_link, status, tab_to, tally,
@@ -57,6 +57,14 @@ test "Try it says what's missing" {
   expect tab.is_visible("It needs a nest.")
   tab.click("Undo")
   expect not tab.is_visible("It needs a nest.") and saved_draft(tab) == hop
+}
+
+test "what's missing is said until a move, even one that the edge stops" {
+  tab = open_editor()
+  tab.click("Try it")
+  expect square(tab) == "It needs an ant and a nest."
+  tab.press("up")
+  expect square(tab) == "Column 1, row 1: Moss"
 }
 
 test "a try has no hints, stars or par, keeps nothing, and leaves the draft whole" {
@@ -144,6 +152,15 @@ test "a name that's blank or too long is refused, and a level can be named later
   expect link.read(address[2..])?.level.name == "蟻".repeat(30)
   tab.click("Close")
   expect shelved(tab) == ["蟻".repeat(30)] and saved_draft(tab) == hop
+}
+
+test "Escape closes the Share dialog, and leaves the draft and its way home" {
+  tab = open_editor(hop)
+  try_route(tab, "west ANT")
+  for button in ["Back to drawing", "Share"] { tab.click(button) }
+  expect tab.is_visible("Share your level")
+  tab.press("escape")
+  expect tab.count(css("dialog")) == 0 and saved_draft(tab) == hop and tab.is_visible("Share")
 }
 
 test "a try's link is to the board that was tried, even if another tab draws meanwhile" {

@@ -115,6 +115,25 @@ test "Undo takes back a whole resize, Fill or Clear" {
   expect saved_draft(tab) == hop
 }
 
+test "Clear takes the cursor to the first square, and Undo leaves it there" {
+  tab = open_editor(hop)
+  press_keys(tab, "right right down")
+  expect square(tab) == "Column 3, row 2: N"
+  tab.click("Clear")
+  expect saved_draft(tab) == map_of(Board.blank()) and size(tab) == "9 by 7"
+  expect square(tab) == "Column 1, row 1: Moss"
+  tab.click("Undo")
+  expect saved_draft(tab) == hop and square(tab) == "Column 1, row 1: Moss"
+}
+
+test "typing a letter chooses Letter, so Enter then puts nothing down" {
+  tab = open_editor()
+  tab.click("Spider")
+  press_keys(tab, "q enter")
+  expect saved_draft(tab) == "Q" + map_of(Board.blank())[1..]
+  expect tab.texts(css(".brushes [aria-pressed=true]")) == ["Letter"]
+}
+
 test "keys that are meant for a size or a dialog don't draw" {
   tab = open_editor(bare)
   for key in ["5", "a", "down"] { tab.press_in("Rows", key) }

@@ -1,5 +1,6 @@
 import test_tabs { BrowserTab, css, open_blank_tab, wait }
-import ../helpers { choose, open_game, play_route, tally }
+import ../helpers { ant, choose, open_game, open_level, play_route, tally }
+import ../rules/samples { route_of }
 import ../rules/words
 
 const test_day = Date { year: 2027, month: 3, day: 1 }
@@ -58,6 +59,16 @@ test "today's trail can be won, and tomorrow brings another" with test_tabs {
   tab.click(css(".choice", showing: "Trail of 2027-03-02"))
   play_through(tab, level_on(Date { year: 2027, month: 3, day: 2 }))
   expect tab.is_visible("Home!") and tally(tab) == "Bites 5, Par 5, Seeds 2 of 2"
+}
+
+// This was written down from the page. Never change it: a day's trail is the same for everyone.
+test "the trail of 2027-03-01 is the one that it has always been" with test_tabs {
+  tab = open_level("Trail of 2027-03-01")
+  expect ant(tab).starts_with("The ant is in column 5, row 7,")
+  play_route(tab, route_of("west BOOK, east LOT, south RUN, east FRONT, south SO"))
+  wait(2s)
+  expect ant(tab).starts_with("The ant is in column 1, row 2,")
+  expect tab.is_visible("17 squares in 5 bites, and not one step forward.")
 }
 
 test "the day is the player's own" with test_tabs {
