@@ -1,7 +1,7 @@
 // Choosing a size in Columns or Rows.
 import random
 import test_tabs { BrowserTab }
-import ./editor_helpers { open_editor, saved_draft, set_draft, size, square, try_route }
+import ./editor_helpers { open_editor, saved_draft, set_draft, size, spoiled, square, try_route }
 import ./helpers { press_keys, tab_to }
 import ./rules/samples { hop, link_to }
 
@@ -109,6 +109,46 @@ test "what another tab draws meanwhile is kept, and is resized once too" {
     tab.click("Undo")
     expect saved_draft(other) == map
   }
+}
+
+test "another tab's drawing ends a resize that has been saved" {
+  set_time_limit(120s)
+  (tab, other) = (open_editor(wide), open_editor())
+  tab.type("Columns", "4")
+  press_keys(other, "right q")
+  tab.type("Columns", "12")
+  drawn = fitted("@ Q" + wide[3..], 4, 3)
+  expect saved_draft(other) == fitted(drawn, 12, 3)
+  for map in [drawn, fitted(wide, 4, 3), wide] {
+    tab.click("Undo")
+    expect saved_draft(other) == map
+  }
+}
+
+test "a slide from a list saves the size along with it, and its warning outlasts the list" {
+  set_time_limit(120s)
+  (tab, other) = (open_editor(hop), open_editor())
+  tab.focus("Rows")
+  press_keys(tab, "down shift+down")
+  expect size(other) == "7 by 4"
+  other.click("Undo")
+  expect saved_draft(tab) == hop
+
+  try_route(tab, "west ANT")
+  tab.click("Back to drawing")
+  tab.focus("Rows")
+  press_keys(tab, "down up shift+right")
+  expect square(tab) == spoiled
+}
+
+test "a warning stays while the lists are only tabbed through, and goes once a size is shown" {
+  set_time_limit(120s)
+  tab = open_editor()
+  tab.click("Try it")
+  tab_to(tab, "Rows")
+  expect square(tab) == "It needs an ant and a nest."
+  tab.press("down")
+  expect square(tab) == "Column 1, row 1: Moss"
 }
 
 // No square is moss, so any that's wiped shows.
