@@ -2,25 +2,21 @@
 import random
 import storage
 import ./play
-import ./rules/board { Board, Columns, Piece, Rows }
+import ./rules/board { Board, Piece }
 import ./rules/draft { Draft }
 import ./rules/grid { Direction, Spot }
 import ./rules/hints { Shortcut }
+import ./rules/resizer { Extent, Resizer }
 import ./shelf
 import ./store
 
 // Try it was refused, or a slide left the ant's last way home unplayable.
 pub type Trouble = incomplete | spoiled
 
-pub type Extent = columns(Columns) | rows(Rows)
-
 const draft_key = "draft"
 
 var draft = Draft(stored_board() else Board.blank())
-
-// A size that the player may only be passing through. The draft shows it, but isn't saved like that
-// yet, so it never reaches another tab.
-var passing: Extent? = none
+var resizer = Resizer()
 
 // The way that a letter moves the cursor, which is east or south.
 pub var typing = Direction.east
@@ -49,33 +45,31 @@ task note_home {
 
 fn stored_board() -> Board? { Board.from_code(try store.get(draft_key)) }
 
-fn catch_up() {
-  latest = stored_board() else return
-  if @passing is some(extent) {
-    @draft.cancel_resize()
-    @draft.change(latest)
-    pass_through(extent)
-  } else {
-    @draft.change(latest)
-  }
+fn keep() { store.set(draft_key, @drawn.code()) }
 
+// Every change to the board, and every move of the cursor, comes through here.
+fn update<R>(step: fn(edit Draft) -> R) -> R {
   @trouble = none
+  step(edit @draft)
 }
 
-fn change(next: Board) {
-  @draft.change(next)
+// A change is saved at once, along with the size of any resize that it ends.
+fn update_and_keep(step: fn(edit Draft)) {
+  _ = @resizer.end()
+  update(draft => step(edit draft))
   keep()
 }
 
-fn keep() {
-  store.set(draft_key, @drawn.code())
-  @passing = none
-  @trouble = none
-}
+fn change(next: Board) { update_and_keep(draft => draft.change(next)) }
 
 fn move_to(spot: Spot) {
-  @draft.move_to(spot)
-  @trouble = none
+  if spot != @cursor { end_resize() }
+  update(draft => draft.move_to(spot))
+}
+
+fn catch_up() {
+  latest = stored_board() else return
+  update(draft => @resizer.follow(edit draft, latest))
 }
 
 pub fn open() {
@@ -108,36 +102,22 @@ pub fn press_square(spot: Spot) {
 pub fn place(piece: Piece) {
   if piece is :letter(letter) {
     @brush = none
-    @draft.type_letter(letter, @typing)
-    keep()
+    update_and_keep(draft => draft.type_letter(letter, @typing))
   } else {
     change(@drawn.with_piece(@cursor, piece))
   }
 }
 
-pub fn backspace() {
-  @draft.backspace()
-  keep()
+pub fn backspace() { update_and_keep(draft => draft.backspace()) }
+
+pub fn note_list_key(is_down: Bool) { @resizer.note_key(is_down) }
+
+pub fn choose_size(extent: Extent) {
+  if update(draft => @resizer.choose(edit draft, extent)) { keep() }
 }
 
-pub fn pass_through(extent: Extent) {
-  match extent {
-    :columns(width) => @draft.resize(width, @drawn.height())
-    :rows(height) => @draft.resize(@drawn.width(), height)
-  }
-
-  @passing = extent
-  @trouble = none
-}
-
-pub fn keep_size() {
-  if @passing is not none { keep() }
-}
-
-// The player has left Columns or Rows.
 pub fn end_resize() {
-  @draft.end_resize()
-  keep_size()
+  if @resizer.end() { keep() }
 }
 
 pub fn slide(direction: Direction) {
@@ -145,8 +125,7 @@ pub fn slide(direction: Direction) {
   claim never uses Storage.set except [keep]
   claim never uses shelf.add
 
-  @draft.slide(direction)
-  keep()
+  update_and_keep(draft => draft.slide(direction))
   if @draft.route is not none and @par is none { @trouble = :spoiled }
 }
 
@@ -160,10 +139,7 @@ pub fn clear() {
   move_to(Spot { x: 0, y: 0 })
 }
 
-pub fn undo() {
-  @draft.undo()
-  keep()
-}
+pub fn undo() { update_and_keep(draft => draft.undo()) }
 
 pub fn try_it() {
   if @drawn.start() is some(game) { play.try_out(game) } else { @trouble = :incomplete }

@@ -1,7 +1,7 @@
 // The board that's being drawn, its cursor, every earlier board since the page loaded, and whether
 // the ant has got home on it since it last changed, other than by sliding.
 import extra/undo { History }
-import ./board { Board, Columns, Rows }
+import ./board { Board }
 import ./game { Bite }
 import ./grid { Direction, Spot }
 import ./ground { Letter }
@@ -22,8 +22,6 @@ pub type Draft {
   pub readonly named: Made? = none,
   // The run of letters that Backspace can take back. Any other move or change ends it.
   run: List<Untyped> = [],
-  // The draft as it was before a resize that hasn't ended yet.
-  before_resize: Frozen<Draft>? = none,
 }
   claim @board.at(@cursor) is not none
 
@@ -49,7 +47,6 @@ pub fn Draft.move_to(edit self, spot: Spot) {
   next = nearest_on(@board, spot)
   if next == @cursor { return }
   @end_run()
-  @end_resize()
   @cursor = next
 }
 
@@ -68,7 +65,6 @@ fn Draft.set_board(edit self, next: Board) {
   @named = none
   @route = none
   @end_run()
-  @end_resize()
   @cursor = nearest_on(next, @cursor)
   @board = next
 }
@@ -106,41 +102,9 @@ pub fn Draft.backspace(edit self) {
   @run = run
 }
 
+pub spec fn Draft.has_run(self) -> Bool { not @run.is_empty() }
+
 pub fn Draft.end_run(edit self) { @run.clear() }
-
-// The draft that a resize starts from.
-spec fn Draft.unresized(self) -> Draft { @before_resize?.value else self }
-
-// Each size takes the place of the last, until the resize is ended or anything else changes.
-pub fn Draft.resize(edit self, width: Columns, height: Rows) {
-  spec first = (old self).unresized()
-  claim @board == first.board.resized(width, height) and identical(@unresized(), first)
-
-  // Whatever sizes came before, no square inside this one is lost.
-  claim every spot: Spot {
-    if spot.x < width and spot.y < height and first.board.at(spot) is some(piece) {
-      @board.at(spot) == piece
-    }
-  }
-
-  // The size that it began with is no change at all, and any other takes away the link.
-  claim if width == first.board.width() and height == first.board.height() {
-    identical(self, Draft { ..first, before_resize: @before_resize })
-  } else {
-    @route is none and @run.is_empty()
-  }
-
-  @cancel_resize()
-  earlier = Frozen.of(copy self)
-  @change(@board.resized(width, height))
-  @before_resize = earlier
-}
-
-pub fn Draft.cancel_resize(edit self) {
-  if @before_resize.take() is some(earlier) { self = earlier.into_owned() }
-}
-
-pub fn Draft.end_resize(edit self) { @before_resize = none }
 
 // The route is kept even if this slide spoils it, since the next one may mend it.
 pub fn Draft.slide(edit self, direction: Direction) {

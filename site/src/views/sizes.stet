@@ -1,4 +1,4 @@
-// Columns and Rows. However many sizes are chosen before the focus leaves a list, it's one resize.
+// Columns and Rows, which report what the player does. The resize is in rules/resizer.stet.
 import ../focus
 import ../rules/board
 import ../workshop
@@ -21,26 +21,24 @@ pub view Sizes() {
       label="Columns"
       size={workshop.drawn.width()}
       most={board.most_columns}
-      on.choose={workshop.pass_through(:columns(value))}
+      on.choose={workshop.choose_size(:columns(value))}
     />
     <SizeList
       label="Rows"
       size={workshop.drawn.height()}
       most={board.most_rows}
-      on.choose={workshop.pass_through(:rows(value))}
+      on.choose={workshop.choose_size(:rows(value))}
     />
   </div>
 }
 
 view SizeList(label: Str, size: Int, most: Int, on.choose: Int) {
-  var is_key_down = false
-
   // When a 1 was typed, if that was the last digit.
   var typed_one_at: F64? = none
 
   // A browser takes a second 1 to mean the next size that starts with 1, so that 11 could give 10.
   fn press(event: KeyEvent) {
-    @is_key_down = true
+    workshop.note_list_key(true)
     if focus.is_on_clicked_list() or event.ctrl or event.meta or event.alt { return }
     digit = event.key.to_int() else return
     if @typed_one_at.take() is some(time) and event.time_stamp - time <= typing_gap_ms {
@@ -52,7 +50,6 @@ view SizeList(label: Str, size: Int, most: Int, on.choose: Int) {
   }
 
   fn leave() {
-    @is_key_down = false
     @typed_one_at = none
     workshop.end_resize()
   }
@@ -61,14 +58,9 @@ view SizeList(label: Str, size: Int, most: Int, on.choose: Int) {
     {label}
     <select
       value={size}
-      on.change={
-        on.choose(value)
-
-        // With no key down, it was picked from the open list, so it isn't being passed through.
-        if not @is_key_down { workshop.keep_size() }
-      }
+      on.change={on.choose(value)}
       on.keydown={press(event)}
-      on.keyup={@is_key_down = false}
+      on.keyup={workshop.note_list_key(false)}
       on.blur={leave()}
     >
       for count in board.fewest_squares..=most { <option value={count}>"{count}"</option> }
