@@ -1,7 +1,9 @@
 import test_tabs { BrowserTab, css }
+import ./editor_helpers { open_editor, try_route }
 import ./helpers {
   choose, click_middle, open_game, open_small_game, press_keys, spell, spelled, status, tally,
 }
+import ./rules/samples { hop }
 
 with test_tabs
 
@@ -125,4 +127,25 @@ test "holding any key takes no more hints or bites than pressing it once" {
     expect tab.texts(css(".tally li", showing: "Hints")) == hints
     expect tab.count(css(".bitten li")) <= bites
   }
+}
+
+test "in a level, Space presses a button that was only clicked" {
+  tab = open_game()
+  tab.click("Hint")
+  tab.press("space")
+  expect tally(tab) == "Bites 0, Par 1, Hints 2"
+}
+
+test "in a level, Enter is for the board when nothing has the focus" {
+  tab = open_game()
+  expect tab.count(css("#board:focus")) == 0
+  tab.press("enter")
+  expect tab.count(css("#board:focus")) == 1
+}
+
+test "no key reaches the game from the field for a level's name" {
+  tab = open_editor(hop)
+  try_route(tab, "west ANT")
+  press_keys(tab, "a left ctrl+z escape")
+  expect tab.is_focused("Name") and tally(tab) == "Bites 1"
 }

@@ -87,6 +87,13 @@ test "digits and arrows choose the size in a list that's tabbed to, even after a
   expect size(tab) == "10 by 5" and top_row(tab) == "~ . . . . . . . . ."
 }
 
+test "Ctrl+Z takes back a size from a list that's tabbed to" {
+  tab = open_editor(hop)
+  tab.focus("Columns")
+  press_keys(tab, "4 ctrl+z")
+  expect saved_draft(tab) == hop and size(tab) == "7 by 3" and tab.is_focused("Your draft")
+}
+
 test "Enter and Space are for the board after a click, and for a button that's tabbed to" {
   set_time_limit(120s)
   tab = open_editor()
