@@ -3,10 +3,9 @@ import icons { Icon }
 import router
 import widgets/dialog
 import widgets/tooltips
-import ./commands
-import ./drawing_keys
 import ./focus
 import ./kept
+import ./keys
 import ./levels/daily
 import ./levels/written { WrittenLevel }
 import ./links
@@ -117,7 +116,7 @@ view Page() {
   <main
     class="game dark"
     class.drawing={play.is_drawing}
-    on.keydown={if play.is_drawing { drawing_keys.press(event) } else { commands.press(event) }}
+    on.keydown={keys.press(event)}
     on.keyup={focus.note_release(event)}
     on.pointerdown={focus.note_pointer()}
   >

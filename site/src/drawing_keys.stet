@@ -1,7 +1,6 @@
-// The keyboard, while a level is being drawn. A letter or a map's symbol puts down its piece, and
-// every other key is in this list, which the help shows too.
+// What the keys do while a level is being drawn. A letter or a map's symbol puts down its piece,
+// and every other key is in this list, which the help shows too.
 import widgets/shortcuts { Command }
-import ./focus
 import ./rules/board { Piece }
 import ./rules/grid { Direction }
 import ./workshop
@@ -44,51 +43,9 @@ pub const all: List<Command<Action>> = [
   Command { id: Action.undo, label: "Undo a change", keys: "mod+z" },
 ]
 
-var listener = shortcuts.Listener()
+pub fn typed(symbol: u8) -> Action? { :place(try Piece.from_symbol(symbol)) }
 
-pub fn press(event: KeyEvent) {
-  focus.note_press(event)
-
-  // These press no button but one that's been tabbed to, even with Shift held.
-  if event.key is "Enter" | " " {
-    if not focus.is_with_board() { return }
-    event.prevent_default()
-  }
-
-  is_on_clicked_list = focus.is_on_clicked_list()
-  if is_on_clicked_list and works_a_list(event) { event.prevent_default() }
-
-  // Columns and Rows are the only fields outside a dialog. They have no use for Shift with an
-  // arrow, and a slide often comes straight after a resize.
-  is_shifted_arrow = event.shift and event.key.starts_with("Arrow")
-  is_for_list = event.in_text_field and not is_on_clicked_list and not is_shifted_arrow
-  heard = KeyEvent { ..event, in_text_field: is_for_list }
-  if @listener.press(heard, all) is some(chosen) {
-    run(chosen)
-  } else if piece_of(heard) is some(piece) {
-    workshop.place(piece)
-  } else {
-    return
-  }
-
-  Window.focus("board")
-}
-
-// Whether a closed list would open at this key, or change. The browser keeps its own shortcuts.
-fn works_a_list(event: KeyEvent) -> Bool {
-  match event.key {
-    "ArrowUp" | "ArrowDown" | "Home" | "End" | "PageUp" | "PageDown" | "F4" => true
-    else => event.key.char_count() == 1 and not (event.ctrl or event.meta or event.alt)
-  }
-}
-
-fn piece_of(event: KeyEvent) -> Piece? {
-  if event.in_text_field or event.ctrl or event.meta or event.alt { return none }
-  [symbol] = event.key.bytes.upper_ascii() else return none
-  Piece.from_symbol(symbol)
-}
-
-fn run(chosen: Action) {
+pub fn run(chosen: Action) {
   match chosen {
     :move(direction) => workshop.move(direction)
     :slide(direction) => workshop.slide(direction)

@@ -1,5 +1,14 @@
-// How the focus came to a control. A click leaves it there just as Tab does, but the keys are then
-// still for the board.
+// What has the focus, and whether it was tabbed to or only clicked, which the browser doesn't say.
+
+// The lists are Columns and Rows. `clicked` is a button, or wherever else a click left the focus.
+pub type Holder =
+  | board
+  | clicked
+  | clicked_list
+  | tabbed_list
+  | tabbed_button
+  | text_field
+  | nothing
 
 // Whether the pointer has been pressed more recently than Tab.
 var is_pointing = false
@@ -29,10 +38,13 @@ pub fn note_release(event: KeyEvent) {
 
 fn has(selector: Str) -> Bool { not Window.find(selector, "").is_empty() }
 
-pub fn is_on_clicked_list() -> Bool { @was_list_clicked and has("select:focus") }
-pub fn is_on_tabbed_button() -> Bool { not @is_pointing and has("button:focus") }
+pub fn holder() -> Holder {
+  if has("#board:focus") { return :board }
+  if has("select:focus") {
+    return if @was_list_clicked { :clicked_list } else { :tabbed_list }
+  }
 
-// Whether the focus is on the board, or only a click has taken it away.
-pub fn is_with_board() -> Bool {
-  if has("select:focus") { @was_list_clicked } else { @is_pointing or has("#board:focus") }
+  if has("input:focus") { return :text_field }
+  if @is_pointing { return :clicked }
+  if has("button:focus") { :tabbed_button } else { :nothing }
 }

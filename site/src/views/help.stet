@@ -1,9 +1,9 @@
 import icons { Icon }
 import widgets/dialog
 import widgets/shortcuts
-import ../commands
 import ../drawing_keys
 import ../play
+import ../play_keys
 
 pub view Help(on.close) {
   <dialog.Dialog aria-label="How to play" on.close={on.close()}>
@@ -22,7 +22,7 @@ pub view Help(on.close) {
       if play.is_drawing {
         <shortcuts.Sheet commands={drawing_keys.all}/>
       } else {
-        <shortcuts.Sheet commands={commands.all}/>
+        <shortcuts.Sheet commands={play_keys.all}/>
       }
     </div>
     <p class="tip">

@@ -1,5 +1,6 @@
 // Columns and Rows, which report what the player does. The resize is in rules/resizer.stet.
 import ../focus
+import ../keys
 import ../rules/board
 import ../workshop
 
@@ -39,8 +40,7 @@ view SizeList(label: Str, size: Int, most: Int, on.choose: Int) {
   // A browser takes a second 1 to mean the next size that starts with 1, so that 11 could give 10.
   fn press(event: KeyEvent) {
     workshop.note_list_key(true)
-    if focus.is_on_clicked_list() or event.ctrl or event.meta or event.alt { return }
-    digit = event.key.to_int() else return
+    digit = keys.digit_for_list(event) else return
     if @typed_one_at.take() is some(time) and event.time_stamp - time <= typing_gap_ms {
       event.prevent_default()
       if 10 + digit <= most { on.choose(10 + digit) }
