@@ -24,8 +24,8 @@ import ./shelf
 import ./sound
 import ./store
 import ./views/backdrop { Backdrop }
-import ./views/board { Board, animate }
 import ./views/editor { Editor }
+import ./views/game_canvas { GameCanvas, animate }
 import ./views/help { Help }
 import ./views/home { DraftHome, Home }
 import ./views/jaws { Jaws }
@@ -144,7 +144,7 @@ view Page() {
 }
 
 view Playing(on.browse) {
-  <Board/>
+  <GameCanvas/>
 
   // The key scrolls the panel back to its controls for each level.
   <div class="panel" key={play.level?.id else ""}>

@@ -7,7 +7,7 @@ import ../rules/game { Game }
 import ../rules/grid { Spot }
 import ./camera { Point, angle_of, center_of, square_size }
 import ./creatures { Pose }
-import ./shapes { Pen, at, disc, label, oval, ring, scatter, slab, turned }
+import ./shapes { Pen, at, disc, ink, label, oval, ring, scatter, slab, turned }
 
 // The share of a flight that has passed when the ant touches down. The dust settles in the rest.
 pub const touchdown = 0.75
@@ -56,7 +56,7 @@ fn Flight.draw_count(self, pen: Pen) {
     if F64(square) > @traveled() * F64(@aim.reach()) { break }
     center = center_of(@before.landing(@aim.facing, square))
     disc(pen, "#ffc94d", center.x - 32.0, center.y - 32.0, 16.0)
-    label(pen, "#2a1a0c", "{square}", center.x - 32.0, center.y - 32.0, 24.0)
+    label(pen, ink, "{square}", center.x - 32.0, center.y - 32.0, 24.0)
   }
 }
 
@@ -76,7 +76,7 @@ fn Flight.draw_word(self, pen: Pen) {
     to = Point { x: left + spacing * (F64(place) + 0.5), y: middle.y - 40.0 * @progress }
     point = from.toward(to, ease_out(min(@progress * 3.0, 1.0)))
     slab(pen, "#ffc94d", point.x, point.y, 68.0, 68.0, corner: 15.0)
-    label(pen, "#2a1a0c", "{Char(word[place])}", point.x, point.y, 46.0)
+    label(pen, ink, "{Char(word[place])}", point.x, point.y, 46.0)
   }
 
   pen.global_alpha = 1

@@ -6,12 +6,11 @@ import ../rules/grid { Spot }
 import ../rules/ground { Ground }
 import ../rules/words
 import ./camera { Point, center_of, square_size }
-import ./shapes { Pen, at, disc, glow, label, line, ring, slab }
+import ./shapes { Pen, at, disc, glow, ink, label, line, ring, slab }
 
 const safe_color = "#b9f27c"
 const unsafe_color = "#ff7a70"
 const pending_color = "#fff1d0"
-const ink = "#2a1a0c"
 
 pub fn draw_aim(pen: Pen, game: Game, aim: Aim, seconds: F64) {
   letters = game.letters_ahead(aim.facing)

@@ -5,21 +5,18 @@ import ../rules/aim { Aim }
 import ../rules/game { Game, hazard_on }
 import ../rules/grid { Direction, Spot }
 import ../rules/ground { Ground }
-import ./camera { Camera, Point, angle_of, center_of }
+import ./camera { Point, angle_of, center_of }
 import ./creatures { Pose }
 import ./flight { Flight }
 import ./marks
-import ./shapes { Pen, at, begin_picture, disc, glow, label, slab, turned }
+import ./shapes { Pen, at, begin_clearing, disc, glow, label, slab, turned }
 import ./terrain
 
 // `seed_count` is how many seeds the level began with.
 pub data Scene { game: Game, aim: Aim, flight: Flight?, seed_count: Int }
 
 pub fn Scene.draw(self, pen: Pen, seconds: F64) {
-  (width, height) = begin_picture(pen)
-  camera = Camera(@game.ground, width, height)
-  pen.translate(camera.left, camera.top)
-  pen.scale(camera.scale, camera.scale)
+  begin_clearing(pen, @game.ground)
 
   // The holes open at once, but the seeds and the toads stay as they were until the ant is down.
   is_airborne = @flight?.is_airborne() else false

@@ -1,9 +1,13 @@
 // The few shapes that every picture is made of.
 import browser
 import math { tau }
-import ./camera { Point }
+import ../rules/ground { Ground }
+import ./camera { Camera, Point }
 
 pub type Pen = CanvasRenderingContext2D
+
+// The dark brown of writing and outlines.
+pub const ink = "#2a1a0c"
 
 // Wipes the canvas, and matches it to its size on the screen. The pen then draws in CSS pixels.
 pub fn begin_picture(pen: Pen) -> (F64, F64) {
@@ -20,6 +24,14 @@ pub fn begin_picture(pen: Pen) -> (F64, F64) {
   pen.line_join = :round
   pen.text_align = :center
   (width, height)
+}
+
+// Begins a picture of this ground. The pen then draws in units, from the ground's top left corner.
+pub fn begin_clearing(pen: Pen, floor: Ground) {
+  (width, height) = begin_picture(pen)
+  camera = Camera(floor, width, height)
+  pen.translate(camera.left, camera.top)
+  pen.scale(camera.scale, camera.scale)
 }
 
 // Draws with the origin at a point, and then puts the pen back as it was.

@@ -3,21 +3,17 @@ import browser
 import ../rules/board { Board, Piece }
 import ../rules/grid { Direction, Spot }
 import ../rules/ground { Ground }
-import ./camera { Camera, angle_of, center_of, square_size }
+import ./camera { angle_of, center_of, square_size }
 import ./scene
-import ./shapes { Pen, begin_picture, line, stroke, turned }
+import ./shapes { Pen, begin_clearing, begin_picture, ink, line, stroke, turned }
 import ./terrain
 
 const cursor_color = "#ffc94d"
-const cursor_edge = "#2a1a0c"
 
 // `typing` is the way that a letter moves the cursor.
 pub fn draw(pen: Pen, drawn: Board, cursor: Spot, typing: Direction, seconds: F64) {
   floor = drawn.ground()
-  (width, height) = begin_picture(pen)
-  camera = Camera(floor, width, height)
-  pen.translate(camera.left, camera.top)
-  pen.scale(camera.scale, camera.scale)
+  begin_clearing(pen, floor)
 
   ant = drawn.spots_of(:ant).first()
   terrain.draw_ground(pen, floor, seconds)
@@ -29,7 +25,7 @@ pub fn draw(pen: Pen, drawn: Board, cursor: Spot, typing: Direction, seconds: F6
 
 // A frame with a point on its east side.
 fn draw_cursor(pen: Pen) {
-  for (color, thickness) in [(cursor_edge, 13.0), (cursor_color, 8.0)] {
+  for (color, thickness) in [(ink, 13.0), (cursor_color, 8.0)] {
     pen.begin_path()
     pen.round_rect(-48, -48, 96, 96, [20.0])
     stroke(pen, color, thickness)

@@ -1,6 +1,7 @@
 import browser
 import ../paint/undergrowth
 import ../play
+import ./canvas { keep_painted }
 
 const default_hue = 55.0
 
@@ -12,14 +13,6 @@ pub view Backdrop() {
     class="backdrop"
     aria-hidden="true"
     key={"{@hue}"}
-    on.mount={await keep_painted(element, @hue)}
+    on.mount={await keep_painted(element, pen => undergrowth.draw(pen, @hue))}
   ></canvas>
-}
-
-fn keep_painted(canvas: HTMLCanvasElement, hue: F64) {
-  pen = canvas.get_context("2d") else return
-  loop {
-    undergrowth.draw(pen, hue)
-    await Window.wait_for(["resize"])
-  }
 }

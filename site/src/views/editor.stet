@@ -2,13 +2,14 @@
 import browser
 import icons { Icon }
 import widgets/dialog
-import ../paint/camera { Camera }
+import ../paint/shapes { Pen }
 import ../paint/sketch
 import ../play
 import ../rules/board { Piece }
-import ../rules/grid { Direction, Spot }
+import ../rules/grid { Direction }
 import ../wording
 import ../workshop
+import ./canvas { keep_painted, paint_each_frame, spot_under }
 import ./panel { SaveWarning }
 import ./share { Share }
 import ./sizes { Sizes }
@@ -20,7 +21,7 @@ const ways: List<(Direction, Text)> = [
 ]
 
 pub view Editor() {
-  <Sheet/>
+  <DraftCanvas/>
   <div class="panel editor">
     <section class="heading">
       <h2>"Make a level"</h2>
@@ -39,25 +40,17 @@ pub view Editor() {
   </div>
 }
 
-fn animate(canvas: HTMLCanvasElement) {
-  pen = canvas.get_context("2d") else return
-  loop {
-    now = await Window.next_frame()
-    seconds = if play.prefers_stillness() { 0.0 } else { now / 1000.0 }
+view DraftCanvas() {
+  fn paint(pen: Pen, seconds: F64) {
     sketch.draw(pen, workshop.drawn, workshop.cursor, workshop.typing, seconds)
   }
-}
 
-fn spot_under(event: PointerEvent) -> Spot? {
-  spot = try Camera(workshop.drawn.ground(), event.width, event.height).spot_at(event.x, event.y)
-  if workshop.drawn.at(spot) is none { none } else { spot }
-}
-
-view Sheet() {
   <div
     class="stage"
     role="presentation"
-    on.click={if spot_under(event) is some(spot) { workshop.press_square(spot) }}
+    on.click={
+      if spot_under(event, workshop.drawn.ground()) is some(spot) { workshop.press_square(spot) }
+    }
   >
     <canvas
       id="board"
@@ -65,7 +58,7 @@ view Sheet() {
       tabindex="0"
       autofocus
       aria-label="Your draft"
-      on.mount={await animate(element)}
+      on.mount={await paint_each_frame(element, paint)}
     ></canvas>
   </div>
 }
@@ -81,18 +74,12 @@ view Brush(piece: Piece?, label: Str) {
   <button class="plain" aria-pressed={workshop.brush == piece} on.click={workshop.set_brush(piece)}>
     <canvas
       aria-hidden="true"
-      on.mount={await keep_painted(element, piece else :letter('A'))}
+      on.mount={
+        await keep_painted(element, pen => sketch.draw_sample(pen, piece else :letter('A')))
+      }
     ></canvas>
     {label}
   </button>
-}
-
-fn keep_painted(canvas: HTMLCanvasElement, piece: Piece) {
-  pen = canvas.get_context("2d") else return
-  loop {
-    sketch.draw_sample(pen, piece)
-    await Window.wait_for(["resize"])
-  }
 }
 
 // Tab skips the letters, since whoever has a keyboard can type them.
