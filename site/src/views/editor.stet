@@ -1,7 +1,6 @@
 // The screen on which a level is drawn.
 import browser
 import icons { Icon }
-import widgets/dialog
 import ../paint/shapes { Pen }
 import ../paint/sketch
 import ../play
@@ -11,7 +10,7 @@ import ../wording
 import ../workshop
 import ./canvas { keep_painted, paint_each_frame, spot_under }
 import ./panel { SaveWarning }
-import ./share { Share }
+import ./share { ShareButton }
 import ./sizes { Sizes }
 
 const pieces: List<Piece> = [:moss, :puddle, :hole, :spider, :toad, :seed, :nest, :ant]
@@ -103,8 +102,6 @@ view Keypad() {
 }
 
 view Trial() {
-  var is_sharing = false
-
   <div class="trial">
     <p role="status" class.stuck={workshop.trouble is not none}>
       match workshop.trouble {
@@ -113,20 +110,7 @@ view Trial() {
         none => "{wording.describe_square(workshop.drawn, workshop.cursor)}"
       }
     </p>
-    if workshop.par is some(par) {
-      <button on.click={@is_sharing = true}>"Share"</button>
-      if @is_sharing {
-        <dialog.Dialog class="sharing" aria-label="Share your level" on.close={@is_sharing = false}>
-          <header>
-            <h2>"Share your level"</h2>
-            <button class="ghost icon" aria-label="Close" on.click={@is_sharing = false}>
-              <Icon name={icons.x}/>
-            </button>
-          </header>
-          <Share par={par}/>
-        </dialog.Dialog>
-      }
-    }
+    if workshop.par is some(par) { <ShareButton par={par}/> }
     <button class="primary big" on.click={workshop.try_it()}>"Try it"</button>
   </div>
 }

@@ -1,18 +1,11 @@
-import icons { Icon }
-import widgets/dialog
 import widgets/shortcuts
 import ../drawing_keys
 import ../play
 import ../play_keys
+import ./titled_dialog { TitledDialog }
 
 pub view Help(on.close) {
-  <dialog.Dialog aria-label="How to play" on.close={on.close()}>
-    <header>
-      <h2>"How to play"</h2>
-      <button class="ghost icon" aria-label="Close" on.click={on.close()}>
-        <Icon name={icons.x}/>
-      </button>
-    </header>
+  <TitledDialog title="How to play" aria-label="How to play" on.close={on.close()}>
     <p class="tip">
       "A trap-jaw ant can launch itself by snapping its jaws against the ground. "
       "This one has given up walking altogether."
@@ -31,7 +24,7 @@ pub view Help(on.close) {
       "You earn three stars with no hints, two with up to three, and one with more. "
       "A repeated hint is free, and so is Undo."
     </p>
-  </dialog.Dialog>
+  </TitledDialog>
 }
 
 view Steps() {

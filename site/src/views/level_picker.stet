@@ -12,6 +12,7 @@ import ../rules/level { Level }
 import ../workshop
 import ./choice { Choice }
 import ./made_list { MadeList }
+import ./titled_dialog { TitledDialog }
 
 pub view LevelPicker(on.close) {
   var today = locale.local_date(Clock.now())
@@ -50,14 +51,13 @@ pub view LevelPicker(on.close) {
     await on.close()
   }
 
-  <dialog.Dialog class="picker" aria-label="Choose a level" on.close={on.close()}>
-    <header>
-      <h2>"The forest floor"</h2>
-      <p class="total">"{progress.total_stars} of {3 * campaign.levels.size} stars"</p>
-      <button class="ghost icon" aria-label="Close" on.click={on.close()}>
-        <Icon name={icons.x}/>
-      </button>
-    </header>
+  <TitledDialog
+    title="The forest floor"
+    total="{progress.total_stars} of {3 * campaign.levels.size} stars"
+    class="picker"
+    aria-label="Choose a level"
+    on.close={on.close()}
+  >
     <h3 class="eyebrow">"Your own, and one new every day"</h3>
     <div class="choices fresh">
       <button class="plain choice" aria-current={play.level is none} on.click={make()}>
@@ -88,5 +88,5 @@ pub view LevelPicker(on.close) {
       </div>
     }
     <MadeList under_way={@under_way} on.choose={choose(value)} on.remake={remake(value)}/>
-  </dialog.Dialog>
+  </TitledDialog>
 }

@@ -5,6 +5,24 @@ import ../rules/made
 import ../wording
 import ../workshop
 import ./link_box { LinkBox }
+import ./titled_dialog { TitledDialog }
+
+// The editor has no room for Share, so it opens it in a dialog.
+pub view ShareButton(par: Int) {
+  var is_open = false
+
+  <button on.click={@is_open = true}>"Share"</button>
+  if @is_open {
+    <TitledDialog
+      title="Share your level"
+      class="sharing"
+      aria-label="Share your level"
+      on.close={@is_open = false}
+    >
+      <Share par={par}/>
+    </TitledDialog>
+  }
+}
 
 pub view Share(par: Int) {
   var is_renaming = false
