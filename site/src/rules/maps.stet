@@ -2,6 +2,7 @@
 //
 //     A to Z  a letter     .  moss     @  the ant, on moss     *  a seed, on moss
 //     ^       the nest     ~  puddle   #  a spider             &  a toad             _  a hole
+import ./board { Piece }
 import ./game { Game }
 import ./grid { Spot }
 import ./ground { Ground, Square }
@@ -12,9 +13,10 @@ pub fn read_map(map: Str) -> Game? {
   for y, line in map.lines() {
     var row = List<Square>()
     for x, symbol in line.bytes.filter(byte => byte != ' ') {
-      row.push(try square_for(symbol))
-      if symbol == '@' { ants.push(Spot { x, y }) }
-      if symbol == '*' { seeds.push(Spot { x, y }) }
+      piece = try Piece.from_symbol(symbol)
+      row.push(piece.square())
+      if piece == :ant { ants.push(Spot { x, y }) }
+      if piece == :seed { seeds.push(Spot { x, y }) }
     }
 
     rows.push(row)
@@ -25,18 +27,8 @@ pub fn read_map(map: Str) -> Game? {
   Game.start(Ground { rows }, ant, seeds)
 }
 
-fn square_for(symbol: u8) -> Square? {
-  match symbol {
-    'A'..='Z' => :letter(symbol)
-    '.' | '@' | '*' => :moss
-    '^' => :nest
-    '~' => :puddle
-    '#' => :spider
-    '&' => :toad
-    '_' => :hole
-    else => none
-  }
-}
-
+expect read_map("A Z . @ * ^ ~ # & _")?.ground.rows == [
+  [:letter('A'), :letter('Z'), :moss, :moss, :moss, :nest, :puddle, :spider, :toad, :hole],
+]
 expect read_map("A @\n* ^")?.seeds == [Spot { x: 0, y: 1 }]
 expect read_map(each("", "A B", "@ @", "@ A\nB", "@ ?")) is none
