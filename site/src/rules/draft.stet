@@ -7,7 +7,7 @@ import ./grid { Direction, Spot }
 import ./ground { Letter }
 import ./hints { Shortcut }
 import ./made { Made }
-import ./tally { Stride }
+import ./stride { Stride, strides_of }
 
 // How things stood before a letter was typed.
 type Untyped { board: Board, cursor: Spot }
@@ -142,7 +142,7 @@ pub fn Draft.note_home(edit self, bites: [Bite]) {
   claim @board == old @board and @route?.size == bites.size
 
   @named = none
-  @route = made.strides_of(bites)
+  @route = strides_of(bites)
 }
 
 // The draft is left with no link unless the name is allowed, and it has a way home.

@@ -10,7 +10,7 @@ import crc
 import ./board { Board }
 import ./grid { Direction }
 import ./made { Made }
-import ./tally { Stride }
+import ./stride { Stride }
 
 const version = "1"
 const checksum_size = 8

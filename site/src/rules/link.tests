@@ -1,6 +1,6 @@
-import ./made { strides_of }
 import ./model
 import ./samples { board_of, detour, hop, long_way, longest_emoji, made_of, route_of }
+import ./stride { strides_of }
 
 // Writes a link that's well formed, whatever its route does.
 pub fn forged(name: Str, map: Str, route: Str) -> Text {

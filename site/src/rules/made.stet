@@ -3,7 +3,7 @@ import unicode
 import ./board { Board, is_start_of }
 import ./game { Bite, Game }
 import ./level { Level }
-import ./tally { Stride }
+import ./stride { Stride, is_spelling, strides_of }
 import ./words
 
 pub const longest_name = 30
@@ -36,18 +36,6 @@ pub type Made {
 pub fn id_of(drawn: Board) -> Text { id_prefix + drawn.code() }
 
 pub fn is_made(id: Str) -> Bool { id.starts_with(id_prefix) }
-
-spec fn is_spelling(bites: [Bite], route: [Stride]) -> Bool {
-  bites.size == route.size and every i, bite in bites {
-    bite.facing == route[i].facing and bite.word.size == route[i].length
-  }
-}
-
-pub fn strides_of(bites: [Bite]) -> List<Stride> {
-  claim is_spelling(bites, result)
-
-  bites.map(bite => Stride { facing: bite.facing, length: bite.word.size })
-}
 
 // Returns none unless the name is allowed, and the route gets the ant home on this board.
 pub fn Made.checked(name: Str, drawn: Board, route: [Stride]) -> Made? {

@@ -3,8 +3,9 @@ import ./board { Board }
 import ./game { Bite, Game }
 import ./grid { Direction }
 import ./link
-import ./made { Made, strides_of }
+import ./made { Made }
 import ./maps { read_map }
+import ./stride { strides_of }
 
 pub const bare = ". . .\n. . .\n. . ."
 

@@ -1,11 +1,8 @@
 // The hints that count against the player in one attempt at a level.
 import json { Json }
 import ./game { Bite }
-import ./grid { Direction }
 import ./hints { Hint }
-
-// All that matters about a bite to where it leaves the ant and the ground.
-pub data Stride { facing: Direction, length: Size }
+import ./stride { Stride, strides_of }
 
 type Kind = nudge | answer | go_back
 
@@ -44,8 +41,7 @@ pub fn Tally.note(edit self, bites: [Bite], hint: Hint) {
   }
 
   kind = kind_of(hint) else return
-  position = bites.map(bite => Stride { facing: bite.facing, length: bite.word.size })
-  @charges.add(Charge { position, kind })
+  @charges.add(Charge { position: strides_of(bites), kind })
 }
 
 // Whether this hint has been counted at the position that these bites lead to.
