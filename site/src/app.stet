@@ -8,7 +8,7 @@ import ./kept
 import ./keys
 import ./levels/daily
 import ./levels/written { WrittenLevel }
-import ./links
+import ./page_address
 import ./paint/scene { Scene }
 import ./play
 import ./progress
@@ -30,7 +30,7 @@ import ./views/help { Help }
 import ./views/home { DraftHome, Home }
 import ./views/jaws { Jaws }
 import ./views/level_picker { LevelPicker }
-import ./views/panel { Heading, SaveWarning, Tools, WordsBitten }
+import ./views/panel { Heading, PlayTools, SaveWarning, WordsBitten }
 import ./views/refusal { Refusal }
 import ./workshop
 
@@ -108,7 +108,7 @@ view Page() {
     restart on router.fragment()
 
     if router.fragment().is_empty() { return }
-    links.follow(router.fragment())
+    page_address.follow(router.fragment())
     @is_choosing = false
     @is_reading_help = false
   }
@@ -156,7 +156,7 @@ view Playing(on.browse) {
     } else {
       <DraftHome/>
     }
-    <Tools/>
+    <PlayTools/>
     <SaveWarning/>
     <WordsBitten/>
   </div>

@@ -79,7 +79,7 @@ fn first_turn(position: Game) -> Turn {
   Turn(position, position.bites.last()?.facing else Aim.opening(position).facing)
 }
 
-// Every move ends here, which clears away whatever the last one left on the screen.
+// Every new aim or position comes here, which clears away what the last one left on the screen.
 fn set_turn(next: Turn) {
   if next.aim.picks.size > @aim.picks.size { sound.pick(next.aim.picks.size) }
   @turn = next
@@ -87,8 +87,8 @@ fn set_turn(next: Turn) {
   @flight = none
 }
 
-// A bite, Undo and Restart end here.
-fn move_to(next: Turn) {
+// A bite, Undo and Restart end here. The hint was for the old position, and the new one is kept.
+fn change_position(next: Turn) {
   set_turn(next)
   @hint = none
   keep()
@@ -137,7 +137,7 @@ pub fn take_bite() {
   var next = copy @turn
   if not next.bite() { return }
   jump = Flight { before: @game, aim: @aim, landing: next.game.ant }
-  move_to(next)
+  change_position(next)
   if @is_won and @level is some(puzzle) { progress.record(puzzle, @stars) }
   sound.snap(@is_won)
   if not prefers_stillness() { fly(jump) }
@@ -162,7 +162,7 @@ action fly(jump: Flight) {
 
 pub fn undo_bite() {
   facing = @game.bites.last()?.facing else return
-  move_to(Turn(attempt.undo(@start, @game), facing))
+  change_position(Turn(attempt.undo(@start, @game), facing))
 }
 
 pub fn take_hint() {
@@ -208,5 +208,5 @@ fn set_activity(next: Activity) {
 
 pub fn restart() {
   if @is_won { @hint_tally = Tally() }
-  move_to(first_turn(@start))
+  change_position(first_turn(@start))
 }

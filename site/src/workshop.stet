@@ -62,9 +62,10 @@ fn update_and_keep(step: fn(edit Draft)) {
 
 fn change(next: Board) { update_and_keep(draft => draft.change(next)) }
 
-fn move_to(spot: Spot) {
+// This ends a resize too, unless it's only a press on the cursor's own square.
+fn move_cursor(spot: Spot) {
   if spot != @cursor { end_resize() }
-  update(draft => draft.move_to(spot))
+  update(draft => draft.move_cursor(spot))
 }
 
 fn catch_up() {
@@ -90,12 +91,12 @@ pub fn open_copy(original: Board) {
   change(original)
 }
 
-pub fn move(direction: Direction) { move_to(@cursor.toward(direction, 1)) }
+pub fn move(direction: Direction) { move_cursor(@cursor.toward(direction, 1)) }
 pub fn set_typing(direction: Direction) { @typing = direction }
 pub fn set_brush(piece: Piece?) { @brush = piece }
 
 pub fn press_square(spot: Spot) {
-  move_to(spot)
+  move_cursor(spot)
   if @brush is some(piece) { place(piece) }
 }
 
@@ -136,7 +137,7 @@ pub fn fill() {
 
 pub fn clear() {
   change(Board.blank())
-  move_to(Spot { x: 0, y: 0 })
+  move_cursor(Spot { x: 0, y: 0 })
 }
 
 pub fn undo() { update_and_keep(draft => draft.undo()) }

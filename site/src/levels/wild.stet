@@ -15,7 +15,7 @@ const max_attempts = 2000
 const filler = "AAAAEEEEEIIIOOOBDDHLLLMMNNPPRRRSSSTTTWY"
 
 // Until the forest is filled in, moss marks the squares that are still free.
-data Sketch { floor: Ground, stops: List<Spot>, flown_over: List<Spot> = [] }
+data Patch { floor: Ground, stops: List<Spot>, flown_over: List<Spot> = [] }
 
 // The same seed always gives the same level.
 pub fn grow(name: Str, tip: Str, seed: Int) -> Level? {
@@ -36,36 +36,36 @@ pub fn grow(name: Str, tip: Str, seed: Int) -> Level? {
 fn propose(edit rng: Rng) -> Game? {
   ant = Spot { x: rng.between(3, width - 4), y: rng.between(3, height - 4) }
   floor = Ground { rows: List.filled(height, List.filled(width, Square.moss)) }
-  var sketch = Sketch { floor, stops: [ant] }
+  var patch = Patch { floor, stops: [ant] }
   for _ in 0..bite_count {
-    (facing, length) = try rng.choice(sketch.possible_bites())
-    sketch.lay_word(
+    (facing, length) = try rng.choice(patch.possible_bites())
+    patch.lay_word(
       facing,
       try rng.choice(words.everyday.filter(word => word.size == length)),
       edit rng,
     )
   }
 
-  seeds = [sketch.stops[2], sketch.stops[4]]
-  if seeds.any(seed => not sketch.is_free(seed)) { return none }
-  sketch.floor.set(sketch.stops[bite_count], :nest)
-  sketch.floor.set(try rng.choice(sketch.lairs()), if rng.chance(0.5) { :spider } else { :toad })
-  sketch.add_puddles(edit rng)
-  for spot in sketch.floor.spots() {
-    if sketch.is_free(spot) and spot != ant and not seeds.has(spot) {
-      sketch.floor.set(spot, :letter(filler[rng.below(filler.size)]))
+  seeds = [patch.stops[2], patch.stops[4]]
+  if seeds.any(seed => not patch.is_free(seed)) { return none }
+  patch.floor.set(patch.stops[bite_count], :nest)
+  patch.floor.set(try rng.choice(patch.lairs()), if rng.chance(0.5) { :spider } else { :toad })
+  patch.add_puddles(edit rng)
+  for spot in patch.floor.spots() {
+    if patch.is_free(spot) and spot != ant and not seeds.has(spot) {
+      patch.floor.set(spot, :letter(filler[rng.below(filler.size)]))
     }
   }
 
-  Game.start(sketch.floor, ant, seeds)
+  Game.start(patch.floor, ant, seeds)
 }
 
-fn Sketch.is_free(self, spot: Spot) -> Bool { @floor.at(spot) == :moss }
-fn Sketch.is_unused(self, spot: Spot) -> Bool { @is_free(spot) and not @stops.has(spot) }
-fn Sketch.ant(self) -> Spot { @stops[@stops.size - 1] }
+fn Patch.is_free(self, spot: Spot) -> Bool { @floor.at(spot) == :moss }
+fn Patch.is_unused(self, spot: Spot) -> Bool { @is_free(spot) and not @stops.has(spot) }
+fn Patch.ant(self) -> Spot { @stops[@stops.size - 1] }
 
 // A longer bite is listed more often, since there's less often room for one.
-fn Sketch.possible_bites(self) -> List<(Direction, Int)> {
+fn Patch.possible_bites(self) -> List<(Direction, Int)> {
   var bites = List<(Direction, Int)>()
   for facing in Direction.all {
     for length in 1..=words.longest {
@@ -78,7 +78,7 @@ fn Sketch.possible_bites(self) -> List<(Direction, Int)> {
   bites
 }
 
-fn Sketch.lay_word(edit self, facing: Direction, word: Str, edit rng: Rng) {
+fn Patch.lay_word(edit self, facing: Direction, word: Str, edit rng: Rng) {
   from = @ant()
   var letters: List<u8> = copy word.bytes
   rng.shuffle(edit letters)
@@ -91,14 +91,14 @@ fn Sketch.lay_word(edit self, facing: Direction, word: Str, edit rng: Rng) {
 }
 
 // The squares from which a predator would come close to the walk without webbing a landing.
-fn Sketch.lairs(self) -> List<Spot> {
+fn Patch.lairs(self) -> List<Spot> {
   @floor.spots().filter(spot => {
     distances = @stops.map(stop => max((stop.x - spot.x).abs(), (stop.y - spot.y).abs()))
     @is_free(spot) and distances.min() == 2
   })
 }
 
-fn Sketch.add_puddles(edit self, edit rng: Rng) {
+fn Patch.add_puddles(edit self, edit rng: Rng) {
   for source in rng.sample(@flown_over, 7) {
     var spot = source
     while @is_unused(spot) {

@@ -1,5 +1,5 @@
-// A try at a level, and the text that it's kept as. That has the bites and not where they led, so
-// whatever it says, the ant only gets anywhere by the rules.
+// The player's bites and hints on a level, and the text that they're kept as. That has the bites
+// and not where they led, so whatever it says, the ant only gets anywhere by the rules.
 import json { Json }
 import ./game { Bite, Game }
 import ./level { Level }

@@ -39,7 +39,7 @@ fn nearest_on(drawn: Board, spot: Spot) -> Spot {
   Spot { x: spot.x.clamp(0, drawn.width() - 1), y: spot.y.clamp(0, drawn.height() - 1) }
 }
 
-pub fn Draft.move_to(edit self, spot: Spot) {
+pub fn Draft.move_cursor(edit self, spot: Spot) {
   claim @board == old @board and @route == old @route
   claim if @board.at(spot) is not none { @cursor == spot }
   claim if @cursor == old @cursor { identical(self, old self) } else { @run.is_empty() }
@@ -77,7 +77,7 @@ pub fn Draft.type_letter(edit self, letter: Letter, onward: Direction) {
   var run = replace(edit @run, [])
   run.push(Untyped { board: @board, cursor: @cursor })
   @change(@board.with_piece(@cursor, :letter(letter)))
-  @move_to(@cursor.toward(onward, 1))
+  @move_cursor(@cursor.toward(onward, 1))
   @run = run
 }
 
@@ -94,7 +94,7 @@ pub fn Draft.backspace(edit self) {
   var run = replace(edit @run, [])
   if run.pop() is some(earlier) {
     @change(earlier.board)
-    @move_to(earlier.cursor)
+    @move_cursor(earlier.cursor)
   } else {
     @change(@board.with_piece(@cursor, :moss))
   }

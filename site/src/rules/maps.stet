@@ -27,8 +27,8 @@ pub fn read_map(map: Str) -> Game? {
   Game.start(Ground { rows }, ant, seeds)
 }
 
-expect read_map("A Z . @ * ^ ~ # & _")?.ground.rows == [
-  [:letter('A'), :letter('Z'), :moss, :moss, :moss, :nest, :puddle, :spider, :toad, :hole],
-]
+expect read_map("A Z . @ * ^ ~ # & _")?.ground.rows
+  == [[:letter('A'), :letter('Z'), :moss, :moss, :moss, :nest, :puddle, :spider, :toad, :hole]]
+
 expect read_map("A @\n* ^")?.seeds == [Spot { x: 0, y: 1 }]
 expect read_map(each("", "A B", "@ @", "@ A\nB", "@ ?")) is none

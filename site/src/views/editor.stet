@@ -34,7 +34,7 @@ pub view Editor() {
     <Trial/>
     <Slides/>
     <SaveWarning/>
-    <Tools/>
+    <DrawingTools/>
     <Sizes/>
   </div>
 }
@@ -130,7 +130,7 @@ view Slides() {
   </div>
 }
 
-view Tools() {
+view DrawingTools() {
   <div class="tools">
     <button class="ghost" disabled={not workshop.can_undo} on.click={workshop.undo()}>
       <Icon name={icons.undo_2}/>"Undo"

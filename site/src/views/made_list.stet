@@ -2,7 +2,7 @@
 import icons { Icon }
 import widgets/dialog
 import ../kept
-import ../links
+import ../page_address
 import ../progress
 import ../rules/board { Board }
 import ../rules/level { Level }
@@ -58,6 +58,6 @@ view Row(shared: Made, is_under_way: Bool, on.choose, on.remake) {
         <Icon name={icons.trash}/>"Remove"
       </button>
     </div>
-    if @is_showing_link { <LinkBox address={links.address_of(shared)}/> }
+    if @is_showing_link { <LinkBox address={page_address.address_of(shared)}/> }
   </li>
 }

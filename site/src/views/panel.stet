@@ -30,7 +30,7 @@ pub view Heading() {
   </section>
 }
 
-pub view Tools() {
+pub view PlayTools() {
   <div class="tools">
     <button class="ghost" disabled={play.game.bites.is_empty()} on.click={play.undo_bite()}>
       <Icon name={icons.undo_2}/>"Undo"

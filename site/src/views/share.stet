@@ -1,6 +1,6 @@
 // Naming a draft that the ant has got home on, and its link.
 import unicode
-import ../links
+import ../page_address
 import ../rules/made
 import ../wording
 import ../workshop
@@ -35,7 +35,7 @@ pub view Share(par: Int) {
         <h3><bdi>{shared.level.name}</bdi></h3>
         <button class="ghost" on.click={@is_renaming = true}>"Rename"</button>
       </div>
-      <LinkBox address={links.address_of(shared)}/>
+      <LinkBox address={page_address.address_of(shared)}/>
     } else {
       <Naming on.named={@is_renaming = false}/>
     }

@@ -1,4 +1,5 @@
-// Links to made levels. The level is after the `#`, which a browser doesn't send to any server.
+// The address that opens a made level, and what happens when one is followed. The level is after
+// the `#`, which a browser doesn't send to any server. Its format is in rules/link.stet.
 import browser
 import router
 import ./play
