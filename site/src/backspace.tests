@@ -41,6 +41,14 @@ test "a try ends a run of letters, so Backspace then rubs out" {
   expect second_row(tab) == "P . N @ ~ ~ ^" and square(tab) == "Column 2, row 2: Moss"
 }
 
+test "an arrow at the edge, and a look at Help, don't end a run of letters" {
+  tab = open_editor(hop)
+  press_keys(tab, "p up")
+  for button in ["Help", "Close"] { tab.click(button) }
+  tab.press("backspace")
+  expect saved_draft(tab) == hop and square(tab) == "Column 1, row 1: Moss"
+}
+
 test "Help says what Backspace does" {
   tab = open_editor()
   tab.click("Help")
